@@ -1,5 +1,5 @@
 // The piecing patterns, which quilters call blocks.
-import ./shapes { Point, Shape, Turn, all_around, rectangle }
+import ./shapes { Point, Shape, Turn, all_around, rectangle, side }
 
 pub table Block | label: Str {
   basket        | "Basket"
@@ -26,14 +26,14 @@ pub table Block | label: Str {
 pub data Piecing { printed: List<Shape>, plain: List<Shape> }
 pub type Layer = muslin | printed | plain
 
-// Patches are compared at these 400 evenly spread points. They're a little off center, so that few
-// fall on a seam.
-const probes: List<Point> = List.filled_by(400, i => (i % 20 * 6 + 1, i / 20 * 6 + 3))
-
-// The layer that shows at each probe, once the patch has been turned.
-pub fn Block.layers(self, turn: Turn) -> List<Layer> {
+// The layer that shows at each spot of a square grid, once the patch has been turned. The spots are
+// a little off center, so that few fall on a seam.
+pub fn Block.layers(self, turn: Turn, spots_across: Int) -> List<Layer> {
   piecing = @piecing().turned(turn)
-  probes.map(point => piecing.layer_at(point))
+  gap = side / spots_across
+  List.filled_by(spots_across * spots_across, i => {
+    piecing.layer_at((i % spots_across * gap + gap / 3, i / spots_across * gap + gap / 2))
+  })
 }
 
 fn Piecing.turned(self, turn: Turn) -> Piecing {
@@ -115,7 +115,7 @@ pub table Block.piecing(self) -> Piecing {
   }
   :nine_patch    => Piecing {
     printed: all_around(rectangle(0, 0, 40, 40)),
-    plain: [rectangle(40, 40, 40, 40)],
+    plain: all_around(rectangle(40, 0, 40, 40)),
   }
   :pine_tree     => Piecing {
     printed: [

@@ -1,6 +1,6 @@
 test "every block shows enough of its print and its accent to be recognized" {
   for block in Block.all {
-    layers = block.layers(:upright)
+    layers = block.layers(:upright, 20)
     expect layers.count(layer => layer == :printed) >= layers.size / 4
     expect layers.count(layer => layer == :plain) >= layers.size / 10
   }
@@ -11,11 +11,11 @@ fn percent_different(a: [Layer], b: [Layer]) -> Int {
 }
 
 test "any two blocks differ over a fifth of the patch, however one is turned" {
-  upright = Block.all.map(block => block.layers(:upright))
+  upright = Block.all.map(block => block.layers(:upright, 20))
   var too_alike = List<(Block, Block)>()
   for i, block in Block.all {
     for turn in Turn.all {
-      turned = block.layers(turn)
+      turned = block.layers(turn, 20)
       for j in 0..i {
         if percent_different(turned, upright[j]) < 20 { too_alike.push((block, Block.all[j])) }
       }

@@ -1,0 +1,24 @@
+// The cloth in the family's scrap bag. Every dye is dark and every accent is light, so any pair has
+// contrast, and a piece of one can't be taken for a piece of the other.
+
+pub const muslin: Literal = "#fbf4e2"
+
+pub table Dye | color: Literal {
+  red         | "#b3282d"
+  indigo      | "#24479a"
+  green       | "#1f6f45"
+  plum        | "#7b2d84"
+  cinnamon    | "#96591c"
+  charcoal    | "#2a292e"
+}
+
+pub table Accent | color: Literal {
+  yellow         | "#f8d03f"
+  pink           | "#f9a3bb"
+  sky            | "#7cc9ee"
+  lime           | "#a3d35f"
+  orange         | "#f78a3c"
+  lilac          | "#b39aec"
+}
+
+pub type Print = dots | stripes | gingham | daisies | zigzags | rings

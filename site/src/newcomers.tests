@@ -1,0 +1,46 @@
+import random
+
+fn family(seed: Int, size: Int) -> List<Patch> {
+  var rng = random.new(seed), patches = List<Patch>()
+  for _ in 0..size {
+    patches.push(invent(patches, edit rng) else panic("the designs ran out"))
+  }
+
+  patches
+}
+
+// The most features that a patch has in common with any one that's older.
+fn closest(patches: [Patch], number: Int) -> Int {
+  patches[..number].map(older => older.design.likeness(patches[number].design)).max() else 0
+}
+
+test "the first six patches have nothing in common" (seed: u32) {
+  patches = family(seed, 6)
+  for number in 0..6 { expect closest(patches, number) == 0 }
+}
+
+test "the next three reuse fabrics in a new block" (seed: u32) {
+  patches = family(seed, 9)
+  expect Set.of(patches.map(patch => patch.design.block)).size == 9
+  for number in 6..9 { expect closest(patches, number) >= 2 }
+}
+
+test "the tenth is the first to repeat a block, and from the fifteenth each is a near twin" (
+  seed: u32,
+) {
+  patches = family(seed, 20)
+  expect Set.of(patches.map(patch => patch.design.block)).size == 9
+  for number in 14..20 { expect closest(patches, number) == 3 }
+}
+
+test "the designs outlast any player" {
+  for seed in 0..3 {
+    expect Set.of(family(seed, 300).map(patch => patch.design)).size == 300
+  }
+}
+
+test "older patches are favorites more often, and any patch can be one" {
+  var rng = random.new(1), firsts = List.filled(10, 0)
+  for _ in 0..2000 { firsts[favorites(10, edit rng)[0]] += 1 }
+  expect firsts[0] > 2 * firsts[9] and firsts.all(count => count > 50)
+}
