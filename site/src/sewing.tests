@@ -1,0 +1,43 @@
+fn order_at(seed: Int, size: Int) -> List<Size> {
+  var order = List<Size>()
+  for _ in 0..size { order = resew(order, seed) }
+  order
+}
+
+// Each count is within four standard deviations of an even share.
+fn is_even(counts: [Int]) -> Bool {
+  share = F64(counts.sum()) / F64(counts.size)
+  counts.all(count => (F64(count) - share).abs() < 4.0 * share.sqrt())
+}
+
+test "the newest patch lands in every place equally often" {
+  for size in [4, 7, 16] {
+    var counts = List.filled(size, 0)
+    for seed in 0..3000 {
+      counts[order_at(seed, size).find(size - 1) else panic("lost")] += 1
+    }
+
+    expect is_even(counts)
+  }
+}
+
+test "where the last newcomer landed says nothing about the next" {
+  var counts = List.filled(4 * 5, 0)
+  for seed in 0..6000 {
+    before = order_at(seed, 4).find(3) else panic("lost")
+    after = order_at(seed, 5).find(4) else panic("lost")
+    counts[before * 5 + after] += 1
+  }
+
+  expect is_even(counts)
+}
+
+test "the newest patch is turned each way equally often, once turning has begun" {
+  var counts = List.filled(4, 0)
+  for seed in 0..2000 {
+    expect turns(seed, 6).all(turn => turn == :upright)
+    counts[Int(turns(seed, 7)[newcomer_place(seed, 6)])] += 1
+  }
+
+  expect is_even(counts)
+}
