@@ -1,0 +1,16 @@
+import ./games { Game }
+
+pub fn place_of(game: Game, number: Int) -> Int {
+  game.quilt.order.find(number) else panic("patch {number} isn't on the quilt")
+}
+
+// A game in which these patches were touched, one in each round. Patch 3 is the first to be sought.
+pub fn played(seed: Int, touches: [Int]) -> Game {
+  var game = Game(seed)
+  for number in touches {
+    game.go_on()
+    game.touch(place_of(game, number))
+  }
+
+  game
+}
