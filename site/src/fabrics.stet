@@ -21,4 +21,12 @@ pub table Accent | color: Literal {
   lilac          | "#b39aec"
 }
 
-pub type Print = dots | stripes | gingham | daisies | zigzags | rings
+// `fill` refers to a pattern that patch_art.stet draws.
+pub table Print | fill: Literal {
+  dots          | "url(#print-dots)"
+  stripes       | "url(#print-stripes)"
+  gingham       | "url(#print-gingham)"
+  daisies       | "url(#print-daisies)"
+  zigzags       | "url(#print-zigzags)"
+  rings         | "url(#print-rings)"
+}
