@@ -62,7 +62,7 @@ pub fn invent(seen: [Patch], edit rng: Rng) -> Patch? {
     return Patch { design: try bases.first_where(design => is_new(design, seen)) }
   }
 
-  for favorite in favorites(seen.size, edit rng) {
+  for favorite in favorites(seen, edit rng) {
     for loan in loans {
       for base in bases {
         design = base.borrowing(loan, seen[favorite].design)
@@ -84,12 +84,13 @@ table loans_for(generation: Generation) -> List<List<Feature>> {
   :fourth => [[:block, :print, :dye], [:block, :print, :accent], [:block, :dye, :accent], [:print, :dye, :accent]]
 }
 
-// Every patch's number, in a random order. The oldest is about three times as likely to come first
-// as the youngest.
-fn favorites(count: Size, edit rng: Rng) -> List<Size> {
+// Every patch's number, in a random order that leans toward the oldest. It leans away from blocks
+// that have been copied already, or one of them would take over the quilt.
+fn favorites(seen: [Patch], edit rng: Rng) -> List<Size> {
   var ranked = List<(Int, Size)>()
-  for number in 0..count {
-    ranked.push((rng.below(1000) * (count + 2 * number), number))
+  for number, patch in seen {
+    copies = seen.count(other => other.design.block == patch.design.block)
+    ranked.push((rng.between(50, 1000) * (seen.size + 2 * number) * copies * copies, number))
   }
 
   ranked.sorted().map(((_, number)) => number)
