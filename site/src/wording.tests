@@ -1,0 +1,22 @@
+const boat = Design { block: :sailboat, print: :dots, dye: :indigo, accent: :yellow }
+const tree = Design { block: :pine_tree, print: :gingham, dye: :green, accent: :sky }
+
+test "a comparison names what's shared, or the one difference" {
+  expect comparison(boat, tree) == "They have nothing in common."
+  expect comparison(boat, Design { ..tree, dye: :indigo }) == "They share their main color."
+  expect comparison(boat, Design { ..tree, block: :sailboat, accent: :yellow })
+    == "They share their piecing and accent."
+  expect comparison(boat, Design { ..boat, print: :rings }) == "They differ only in their print."
+}
+
+test "an origin names the favorite, and what it lent" {
+  family = Family(1)
+  patches = [
+    Patch { design: tree },
+    Patch { design: boat },
+    Patch { design: Design { ..boat, accent: :sky }, favorite: 1 },
+  ]
+  expect origin(patches, 1, family) == "It was cut from all new cloth."
+  expect origin(patches, 2, family)
+    == "It borrows its piecing, print and main color from {family.name(1)}’s."
+}
