@@ -1,12 +1,15 @@
-import ./games { Game }
 import ./patch_art { Fabrics }
-import ./quilt_art { QuiltArt }
-
-var game = Game(Random.below(1_000_000_000))
+import ./play { Play }
+import ./session
 
 view Page() {
-  <main>
+  <main class="light">
     <Fabrics/>
-    <QuiltArt quilt={@game.quilt} width="600"></QuiltArt>
+    <header class="masthead"><h1>"The Newest Patch"</h1></header>
+    if session.game.phase == :finished {
+      <button on.click={session.start_over()}>"Begin a new quilt"</button>
+    } else {
+      <Play game={session.game}/>
+    }
   </main>
 }

@@ -82,3 +82,10 @@ view Quilting() {
 }
 
 fn outlines(pieces: [Shape]) -> Text { pieces.map(piece => piece.outline()).join("") }
+
+// A patch by itself, to go beside some text.
+pub view Swatch(design: Design) {
+  <svg class="swatch" viewBox="0 0 {side} {side}" role="img" aria-label={design.description()}>
+    <PatchArt design={design}/>
+  </svg>
+}

@@ -1,0 +1,47 @@
+// The quilt during play.
+import ./games { Game }
+import ./layouts { Layout }
+import ./quilt_art { QuiltArt }
+import ./session
+import ./wall { Spot, Wall }
+
+type Mark = heirloom | newest | mistaken
+
+// No patch is marked while the player is looking for the newest.
+fn mark_of(game: Game, number: Size) -> Mark? {
+  if game.phase == :opening { return :heirloom }
+  if game.phase != :answered { return none }
+  guess = try game.guesses.last()
+  if number == guess.newest { :newest } else if number == guess.touched { :mistaken } else { none }
+}
+
+pub view Board(game: Game) {
+  live layout = Layout(game.quilt.size())
+
+  // Touching the newest patch again goes on, but the second half of a double click doesn't.
+  fn press(place: Size, click_count: Int) {
+    if game.phase == :seeking {
+      session.touch(place)
+    } else if mark_of(game, game.quilt.order[place]) == :newest and click_count != 2 {
+      session.go_on()
+    }
+  }
+
+  <Wall layout={@layout} class="board" class.gathering={session.is_gathering}>
+    <QuiltArt quilt={game.quilt}></QuiltArt>
+    for place, number in game.quilt.order key place {
+      mark = mark_of(game, number)
+      <Spot
+        layout={@layout}
+        place={place}
+        aria-label={game.quilt.patches[number].design.description()}
+        aria-disabled={session.is_resewing or (game.phase != :seeking and mark != :newest)}
+        on.click={press(place, event.click_count)}
+      >
+        if mark is some(shown) {
+          <span class="mark mark-{shown.name}"><span>{session.family.name(number)}</span></span>
+        }
+      </Spot>
+    }
+  </Wall>
+}

@@ -1,0 +1,26 @@
+.tally {
+  grid-area: tally;
+  display: flex;
+  justify-content: space-between;
+  align-self: end;
+  margin: 0;
+  padding-inline: 0.6rem;
+}
+
+dt { color: var(--chalk); font-size: 0.72rem; letter-spacing: 0.14em; text-transform: uppercase; }
+dd { margin: 0; color: var(--linen); font-size: 1.7em; line-height: 1.3; }
+.mistakes { display: flex; align-items: center; gap: 0.35rem; height: 1.3em; }
+
+.cross {
+  display: grid;
+  place-items: center;
+  width: 1.5rem;
+  height: 1.5rem;
+  border: 1.5px dashed var(--chalk);
+  border-radius: 4px;
+  color: transparent;
+  font-size: 1rem;
+  transition: background-color 400ms, rotate 400ms;
+}
+
+.stitched { border-color: #fff8; background: var(--thread); color: #fff; rotate: -6deg; }

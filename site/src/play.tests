@@ -1,0 +1,57 @@
+import test_tabs { css, open_tab, wait }
+import ./player { headline, next_birth, patches, tally, touch }
+
+with test_tabs
+
+test "the page opens on three named heirlooms, and touching one costs nothing" {
+  tab = open_tab("/")
+  expect tab.count(css(".patch")) == 3 and tab.count(css(".mark-heirloom")) == 3
+  tab.fire_event(css("#place-0"), "click")
+  expect tally(tab) == ["3", "0", "0 of 3"]
+}
+
+test "the newest patch is unmarked until it's found, and then has the baby's name" {
+  tab = open_tab("/")
+  newest = next_birth(tab)
+  baby = headline(tab).replace(" is born", "")
+  expect tab.count(css(".mark")) == 0
+  touch(tab, newest)
+  expect headline(tab) == "Yes, that’s {baby}’s"
+  expect tab.texts(css(".spot[aria-label=\"{newest}\"] .mark-newest")) == [baby]
+  expect tab.name_of(css(".portrait .swatch")) == newest
+  expect tally(tab) == ["4", "1", "0 of 3"]
+  _ = next_birth(tab)
+  expect tab.count(css(".mark")) == 0 and tab.count(css(".spot[aria-disabled=true]")) == 0
+}
+
+test "a mistake shows both patches, and can't be made twice in a round" {
+  tab = open_tab("/")
+  heirloom = patches(tab)[0]
+  newest = next_birth(tab)
+  touch(tab, heirloom)
+  tab.fire_event(css(".spot[aria-label=\"{heirloom}\"]"), "click")
+  expect tally(tab) == ["4", "0", "1 of 3"] and tab.count(css(".stitched")) == 1
+  expect tab.name_of(css(".touched .swatch")) == heirloom
+  expect tab.name_of(css(".newest .swatch")) == newest
+  expect headline(tab) == "No, that one is {tab.texts(css(".mark-mistaken"))[0]}’s"
+}
+
+test "touching the newest patch again goes on, but a double click doesn't" {
+  tab = open_tab("/")
+  newest = next_birth(tab)
+  tab.double_click(css(".spot[aria-label=\"{newest}\"]"))
+  wait(2s)
+  expect tally(tab) == ["4", "1", "0 of 3"]
+  touch(tab, newest)
+  wait(2s)
+  expect tally(tab) == ["5", "1", "0 of 3"]
+}
+
+test "impatient clicks add one patch, and don't count as a guess" {
+  tab = open_tab("/")
+  tab.double_click("Welcome the next baby")
+  wait(600ms)
+  tab.fire_event(css("#place-3"), "click")
+  wait(3s)
+  expect tally(tab) == ["4", "0", "0 of 3"]
+}
