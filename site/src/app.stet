@@ -3,7 +3,8 @@ import ./play { Play }
 import ./session
 
 view Page() {
-  <main class="light">
+  // The focus moves to the next button after a guess, so a held Enter would skip past the answer.
+  <main class="light" on.keydown.enter={if event.repeat { event.prevent_default() }}>
     <Fabrics/>
     <header class="masthead"><h1>"The Newest Patch"</h1></header>
     if session.game.phase == :finished {

@@ -29,6 +29,12 @@ pub fn Layout.width(self) -> Int { @columns * pitch + sashing + 2 * border }
 
 pub fn Layout.height(self) -> Int { @rows * pitch + sashing + 2 * border }
 
+// The place that's one step away, unless that's a blank or off the edge.
+pub fn Layout.neighbor(self, place: Size, across: Int, down: Int) -> Size? {
+  cell = @places[place]
+  @places.find(Cell { column: cell.column + across, row: cell.row + down })
+}
+
 pub fn Cell.left(self) -> Int { border + sashing + @column * pitch }
 
 pub fn Cell.top(self) -> Int { border + sashing + @row * pitch }

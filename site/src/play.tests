@@ -55,3 +55,31 @@ test "impatient clicks add one patch, and don't count as a guess" {
   wait(3s)
   expect tally(tab) == ["4", "0", "0 of 3"]
 }
+
+test "a round can be played with the arrow keys and Enter" {
+  tab = open_tab("/")
+  newest = next_birth(tab)
+  expect tab.is_focused(css("#quilt"))
+  for (key, place) in [
+    ("down", 0), ("left", 0), ("right", 1), ("down", 3), ("left", 2), ("up", 0),
+  ] {
+    tab.press(key)
+    expect tab.is_focused(css("#place-{place}"))
+  }
+
+  tab.press_in(newest, "enter")
+  expect tab.is_focused("Welcome the next baby")
+  tab.press("enter")
+  wait(2s)
+  expect tally(tab) == ["5", "1", "0 of 3"]
+}
+
+test "holding Enter down doesn't skip the answer" {
+  tab = open_tab("/")
+  tab.focus(next_birth(tab))
+  tab.key_down("enter")
+  tab.key_repeat("enter")
+  tab.key_up("enter")
+  wait(2s)
+  expect tally(tab) == ["4", "1", "0 of 3"]
+}
