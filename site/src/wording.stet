@@ -1,6 +1,8 @@
 // The sentences that the page makes up about patches.
 import ./designs { Design, Feature }
 import ./families { Family }
+import ./games { Game, Guess }
+import ./memories { mix_ups, rounds_familiar }
 import ./newcomers { Generation, Patch }
 
 pub table hint(generation: Generation) -> Str {
@@ -33,4 +35,37 @@ pub fn origin(patches: [Patch], number: Size, family: Family) -> Text {
   favorite = patch.favorite else return "It was cut from all new cloth."
   borrowed = features_where(feature => patch.design.shares(feature, patches[favorite].design))
   "It borrows its {borrowed} from {family.name(favorite)}’s."
+}
+
+pub fn rounds(count: Int) -> Text { count.with_noun("round", "rounds") }
+
+pub fn years(family: Family, patches: Int) -> Text { "{family.year(0)}–{family.year(patches - 1)}" }
+
+// The mix-ups that a patch was part of. It's empty if there were none.
+pub fn confusions(guesses: [Guess], number: Size, family: Family) -> Text {
+  var sentences = List<Text>()
+  if mix_ups(guesses).first_where(guess => guess.newest == number) is some(missed) {
+    sentences.push("Passed over for {family.name(missed.touched)}’s.")
+  }
+
+  taken_for = mix_ups(guesses).filter(guess => guess.touched == number)
+  if not taken_for.is_empty() {
+    sentences.push("Taken for {listed(taken_for.map(guess => "{family.name(guess.newest)}’s"))}.")
+  }
+
+  sentences.join(" ")
+}
+
+pub fn summary(game: Game) -> Text {
+  "You found {game.found()} of {game.guesses.size} newcomers. With {game.quilt.size()} patches, it’s big enough {fit(game.quilt.size())}."
+}
+
+table fit(patches: Size) -> Str {
+  0..=8   => "for a doll’s bed"
+  9..=12  => "for a cradle"
+  13..=16 => "to warm a lap"
+  17..=20 => "for a child’s bed"
+  21..=25 => "for a double bed"
+  26..=35 => "for a family picnic"
+  else    => "to hang in a museum"
 }

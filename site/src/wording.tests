@@ -1,3 +1,5 @@
+import ./helpers { played }
+
 const boat = Design { block: :sailboat, print: :dots, dye: :indigo, accent: :yellow }
 const tree = Design { block: :pine_tree, print: :gingham, dye: :green, accent: :sky }
 
@@ -19,4 +21,13 @@ test "an origin names the favorite, and what it lent" {
   expect origin(patches, 1, family) == "It was cut from all new cloth."
   expect origin(patches, 2, family)
     == "It borrows its piecing, print and main color from {family.name(1)}’s."
+}
+
+test "a patch's mix-ups say which side of each it was on" {
+  (game, family) = (played(1, [3, 0, 4, 4]), Family(1))
+  expect confusions(game.guesses, 3, family) == ""
+  expect confusions(game.guesses, 4, family)
+    == "Passed over for {family.name(0)}’s. Taken for {family.name(5)}’s and {family.name(6)}’s."
+  expect summary(game)
+    == "You found 1 of 4 newcomers. With 7 patches, it’s big enough for a doll’s bed."
 }
