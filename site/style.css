@@ -56,6 +56,9 @@ h1, h2, h3 { font-weight: 400; letter-spacing: 0; }
 .room > .wall { grid-area: wall; }
 .room > .label { grid-area: label; align-self: start; }
 
+.chapter { margin-block: 2rem 3rem; }
+.chapter > h2 { margin-bottom: 0.8rem; font-size: 1.5em; font-style: italic; }
+
 /* A piece of linen with a running stitch round its edge. */
 .label {
   position: relative;
@@ -73,6 +76,7 @@ h1, h2, h3 { font-weight: 400; letter-spacing: 0; }
 }
 
 .label h2 { font-size: 1.7em; font-style: italic; line-height: 1.15; }
+.hint { color: var(--faded-ink); font-style: italic; }
 
 .eyebrow {
   color: #8c3b32;

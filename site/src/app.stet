@@ -1,3 +1,4 @@
+import ./keepsake { Keepsake }
 import ./patch_art { Fabrics }
 import ./play { Play }
 import ./session
@@ -8,7 +9,9 @@ view Page() {
     <Fabrics/>
     <header class="masthead"><h1>"The Newest Patch"</h1></header>
     if session.game.phase == :finished {
-      <button on.click={session.start_over()}>"Begin a new quilt"</button>
+      <Keepsake game={session.game}>
+        <button class="primary" on.click={session.start_over()}>"Begin a new quilt"</button>
+      </Keepsake>
     } else {
       <Play game={session.game}/>
     }

@@ -22,3 +22,36 @@ pub fn next_birth(tab: BrowserTab) -> Text {
 pub fn tally(tab: BrowserTab) -> List<Text> { tab.texts(css(".tally dd")) }
 
 pub fn headline(tab: BrowserTab) -> Text { tab.texts(css("#headline"))[0] }
+
+// The names and the patches of a family's babies, in order of birth.
+pub data Babies { names: List<Text>, patches: List<Text> }
+
+// Plays from the opening screen, touching the patch with each of these numbers in turn.
+pub fn play(tab: BrowserTab, touches: [Int]) -> Babies {
+  var babies = heirlooms(tab)
+  for number in touches {
+    babies.patches.push(next_birth(tab))
+    babies.names.push(headline(tab).replace(" is born", ""))
+    touch(tab, babies.patches[number])
+  }
+
+  babies
+}
+
+// The welcome names the first three in order of birth.
+fn heirlooms(tab: BrowserTab) -> Babies {
+  (names, shown) = (tab.texts(css(".mark")), patches(tab))
+  welcome = tab.texts(css(".story"))[0]
+  places = [0, 1, 2].sorted_by(place => welcome.find_bytes(names[place]) else panic("unnamed"))
+  Babies { names: places.map(place => names[place]), patches: places.map(place => shown[place]) }
+}
+
+pub fn finish(tab: BrowserTab, touches: [Int]) -> Babies {
+  babies = play(tab, touches)
+  tab.click("See the keepsake")
+  wait(1100ms)
+  babies
+}
+
+// The newest patches are 3 to 9. Patch 1 is taken for 5 and for 9, and patch 4 for 7.
+pub const sample_game = [3, 4, 1, 6, 4, 8, 1]

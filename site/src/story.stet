@@ -1,8 +1,7 @@
 // The label beside the quilt, which says what has happened and what to do next.
-import ./games { Game, Guess, heirlooms, mistakes_allowed }
+import ./games { Game, heirlooms, mistakes_allowed }
 import ./newcomers { generation_of }
-import ./patch_art { Swatch }
-import ./quilts { Quilt }
+import ./portraits { MixUp, Portrait }
 import ./session
 import ./wording
 
@@ -56,31 +55,4 @@ view Welcome() {
     "Each new baby adds one patch, and it’s all resewn in a new order."
   </p>
   <p class="hint">"Look these over, then spot each newcomer. Three mistakes finish the quilt."</p>
-}
-
-pub view Portrait(quilt: Quilt, number: Size) {
-  live design = quilt.patches[number].design
-
-  <div class="portrait">
-    <Swatch design={@design}/>
-    <p><b>"{@design.description()}. "</b>{wording.origin(quilt.patches, number, session.family)}</p>
-  </div>
-}
-
-// The two patches of a wrong guess, side by side and the same way up.
-pub view MixUp(quilt: Quilt, guess: Guess) {
-  live touched = quilt.patches[guess.touched].design
-  live newest = quilt.patches[guess.newest].design
-
-  <div class="mix-up">
-    <figure class="touched">
-      <Swatch design={@touched}/>
-      <figcaption><b>{session.family.name(guess.touched)}</b>" you touched"</figcaption>
-    </figure>
-    <figure class="newest">
-      <Swatch design={@newest}/>
-      <figcaption><b>{session.family.name(guess.newest)}</b>" the newest"</figcaption>
-    </figure>
-    <p>{wording.comparison(@touched, @newest)}</p>
-  </div>
 }

@@ -56,6 +56,7 @@
 }
 
 .spot[aria-disabled="true"] { cursor: default; }
+.spot[aria-pressed="true"] { box-shadow: 0 0 1rem 6px #0009; outline: 4px solid var(--gold); outline-offset: 5px; }
 
 .spot:focus-visible {
   z-index: 2;
@@ -65,7 +66,7 @@
 }
 
 @media (hover: hover) {
-  .spot:hover:not([aria-disabled="true"], :focus-visible) {
+  .spot:hover:not([aria-disabled="true"], [aria-pressed="true"], :focus-visible) {
     box-shadow: 0 0 0 5px var(--linen), 0 0.5rem 1.2rem 4px #0008;
   }
 }

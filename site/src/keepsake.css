@@ -1,0 +1,37 @@
+.label { display: grid; align-content: start; gap: 0.55rem; }
+footer { display: grid; gap: 0.5rem; }
+h3 { font-size: 1.25em; font-style: italic; }
+
+/* It's tall enough for any patch's story, so the buttons below it stay still. */
+.details {
+  display: grid;
+  align-content: center;
+  gap: 0.5rem;
+  min-height: 14rem;
+  margin-block: 0.3rem;
+  padding-block: 0.7rem;
+  border-block: 1px dashed #8c3b3260;
+  font-size: 0.93em;
+}
+
+.touched, .newest { padding: 0 0.5em 0.1em; border-radius: 1em; white-space: nowrap; }
+.touched { background: var(--thread); color: #fff; }
+.newest { background: var(--gold); }
+
+.mix-ups {
+  display: grid;
+  grid-template-columns: repeat(auto-fit, minmax(min(100%, 18rem), 1fr));
+  gap: 1.2rem;
+  margin: 0;
+  padding: 0;
+}
+
+.mix-ups li { margin: 0; }
+
+@media (width >= 50rem) or (orientation: landscape) {
+  .room.keepsake > .label { grid-row: 1 / -1; align-self: center; }
+  .mix-ups .eyebrow { text-align: center; }
+
+  /* The next heading peeks in at the bottom, to show that there's more. */
+  .room.keepsake { --quilt-height: max(14rem, 100svh - 12.5rem); min-height: 0; }
+}

@@ -1,0 +1,74 @@
+// The screen that shows a finished quilt.
+import ./annotations { Annotations }
+import ./families { Family }
+import ./games { Game }
+import ./layouts { Layout }
+import ./memories { mix_ups, rounds_familiar }
+import ./portraits { MixUp, Portrait }
+import ./quilt_art { QuiltArt }
+import ./wall { Spot, Wall }
+import ./wording
+
+// The children are the buttons that lead away from here.
+pub view Keepsake(game: Game, children: view()) {
+  var chosen: Size? = none
+  live layout = Layout(game.quilt.size())
+  live family = Family(game.quilt.seed)
+
+  <div class="room keepsake">
+    <Wall layout={@layout}>
+      <QuiltArt id="keepsake" quilt={game.quilt}><Annotations game={game}/></QuiltArt>
+      for place, number in game.quilt.order key place {
+        <Spot
+          layout={@layout}
+          place={place}
+          aria-label="{@family.name(number)}’s patch"
+          aria-pressed={@chosen == number}
+          on.click={@chosen = if @chosen == number { none } else { number }}
+        ></Spot>
+      }
+    </Wall>
+    <section class="label">
+      <p class="eyebrow">"A keepsake · {wording.years(@family, game.quilt.size())}"</p>
+      <h2 id="headline">"The {@family.surname} Family Quilt"</h2>
+      <p class="summary">{wording.summary(game)}</p>
+      <div class="details" aria-live="polite">
+        if @chosen is some(number) { <PatchStory game={game} number={number}/> } else { <Key/> }
+      </div>
+      <footer>children()</footer>
+    </section>
+  </div>
+  <section class="chapter">
+    <h2>"The mix-ups"</h2>
+    <ol class="mix-ups">
+      for i, guess in mix_ups(game.guesses) key i {
+        <li class="label">
+          <p class="eyebrow">"Thread {i + 1} · {@family.year(guess.newest)}"</p>
+          <MixUp quilt={game.quilt} guess={guess}/>
+        </li>
+      }
+    </ol>
+  </section>
+}
+
+view Key() {
+  <p>
+    "Each tag counts the rounds that a patch stayed familiar, until you took it for new or the quilt was done."
+  </p>
+  <p>
+    "Each thread runs from a patch "<span class="touched">"you touched"</span>" to "
+    <span class="newest">"the newest"</span>" at the time."
+  </p>
+  <p class="hint">"Touch any patch for its story."</p>
+}
+
+view PatchStory(game: Game, number: Size) {
+  live family = Family(game.quilt.seed)
+
+  <h3>"{@family.name(number)}, born {@family.year(number)}"</h3>
+  <Portrait quilt={game.quilt} number={number}/>
+  <p class="history">
+    "Familiar for {wording.rounds(rounds_familiar(game.guesses, number))}. "
+    {wording.confusions(game.guesses, number, @family)}
+  </p>
+}

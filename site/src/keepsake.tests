@@ -1,0 +1,53 @@
+import test_tabs { css, open_tab }
+import ./player { finish, patches, sample_game, tally }
+
+with test_tabs
+
+test "each patch's tag has its owner, and how long it stayed familiar" {
+  tab = open_tab("/")
+  babies = finish(tab, sample_game)
+  expect tab.texts(css(".summary"))
+    == ["You found 4 of 7 newcomers. With 10 patches, it’s big enough for a cradle."]
+
+  tags = tab.texts(css(".tag text"))
+  for number, rounds in [7, 2, 7, 6, 2, 4, 3, 2, 1, 0] {
+    place = patches(tab).find("{babies.names[number]}’s patch") else panic("no such patch")
+    expect tags[2 * place] == babies.names[number]
+    expect tags[2 * place + 1] == (if rounds == 1 { "1 round" } else { "{rounds} rounds" })
+  }
+}
+
+test "each mix-up has a card, and a thread between its two patches" {
+  set_time_limit(120s)
+  tab = open_tab("/")
+  babies = finish(tab, sample_game)
+  expect tab.count(css(".thread")) == 3
+  for i, (touched, newest) in [(1, 5), (4, 7), (1, 9)] {
+    for (end, number) in [("touched", touched), ("newest", newest)] {
+      card = ".mix-ups li:nth-child({i + 1}) .{end}"
+      expect tab.name_of(css("{card} .swatch")) == babies.patches[number]
+      expect tab.texts(css("{card} b")) == [babies.names[number]]
+      expect tab.bounding_box(css(".{end}-{i + 1}"))
+        .overlaps(tab.bounding_box("{babies.names[number]}’s patch"))
+    }
+  }
+}
+
+test "touching a patch tells its story, and touching it again puts that away" {
+  tab = open_tab("/")
+  babies = finish(tab, sample_game)
+  tab.click("{babies.names[1]}’s patch")
+  expect tab.name_of(css(".details .swatch")) == babies.patches[1]
+  expect tab.texts(css(".history"))
+    == ["Familiar for 2 rounds. Taken for {babies.names[5]}’s and {babies.names[9]}’s."]
+  tab.click("{babies.names[1]}’s patch")
+  expect tab.is_visible("Touch any patch for its story.")
+}
+
+test "a new quilt starts afresh, with other patches" {
+  tab = open_tab("/")
+  babies = finish(tab, [0, 0, 0])
+  tab.click("Begin a new quilt")
+  expect tally(tab) == ["3", "0", "0 of 3"]
+    and patches(tab).sorted() != babies.patches[..3].sorted()
+}

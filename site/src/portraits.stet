@@ -1,0 +1,36 @@
+// Patches that are shown off the quilt, with a few words about them.
+import ./families { Family }
+import ./games { Guess }
+import ./patch_art { Swatch }
+import ./quilts { Quilt }
+import ./wording
+
+pub view Portrait(quilt: Quilt, number: Size) {
+  live design = quilt.patches[number].design
+
+  <div class="portrait">
+    <Swatch design={@design}/>
+    <p>
+      <b>"{@design.description()}. "</b>{wording.origin(quilt.patches, number, Family(quilt.seed))}
+    </p>
+  </div>
+}
+
+// The two patches of a wrong guess, side by side and the same way up.
+pub view MixUp(quilt: Quilt, guess: Guess) {
+  live family = Family(quilt.seed)
+  live touched = quilt.patches[guess.touched].design
+  live newest = quilt.patches[guess.newest].design
+
+  <div class="mix-up">
+    <figure class="touched">
+      <Swatch design={@touched}/>
+      <figcaption><b>{@family.name(guess.touched)}</b>" you touched"</figcaption>
+    </figure>
+    <figure class="newest">
+      <Swatch design={@newest}/>
+      <figcaption><b>{@family.name(guess.newest)}</b>" the newest"</figcaption>
+    </figure>
+    <p>{wording.comparison(@touched, @newest)}</p>
+  </div>
+}
