@@ -6,6 +6,7 @@ import ./layouts { Layout }
 import ./memories { mix_ups, rounds_familiar }
 import ./portraits { MixUp, Portrait }
 import ./quilt_art { QuiltArt }
+import ./register { Register }
 import ./wall { Spot, Wall }
 import ./wording
 
@@ -49,6 +50,7 @@ pub view Keepsake(game: Game, children: view()) {
       }
     </ol>
   </section>
+  <Register game={game}/>
 }
 
 view Key() {

@@ -1,0 +1,49 @@
+.register {
+  --background: transparent;
+  --muted: #f0e5cb;
+  --border: #dccdb0;
+}
+
+.register :global(:is(table, tr, th, td)) { background: none; }
+
+.owner { display: grid; grid-template-columns: 2.8rem 1fr; align-items: center; gap: 0.8rem; }
+.owner small { display: block; color: var(--faded-ink); font-weight: 400; }
+
+.key {
+  display: flex;
+  flex-wrap: wrap;
+  justify-content: center;
+  gap: 0.2rem 1.4rem;
+  margin: 0 0 0.8rem;
+  padding: 0;
+  color: var(--faded-ink);
+  font-size: 0.85em;
+}
+
+.key li { display: flex; align-items: center; gap: 0.4rem; margin: 0; }
+.key .stitch { width: 0.8rem; }
+
+.lifeline {
+  display: grid;
+  grid-auto-flow: column;
+  grid-auto-columns: minmax(0, 1.3rem);
+  place-items: center;
+  gap: 3px;
+  width: min(22rem, 45vw);
+}
+
+.stitch { width: 100%; }
+.stitch-familiar { height: 4px; border-radius: 2px; background: #24479a; }
+.stitch-doubted { height: 2px; background: #a8977c; }
+.stitch-found, .stitch-missed, .stitch-mistaken { flex: none; width: 0.8rem; height: 0.8rem; }
+.stitch-found, .stitch-missed { border: 2px solid #b57c00; border-radius: 50%; }
+.stitch-found { background: var(--gold); }
+
+.stitch-mistaken {
+  background: var(--thread);
+  clip-path: polygon(20% 0, 50% 30%, 80% 0, 100% 20%, 70% 50%, 100% 80%, 80% 100%, 50% 70%, 20% 100%, 0 80%, 30% 50%, 0 20%);
+}
+
+@media (width >= 75rem) {
+  .owner small { white-space: nowrap; }
+}

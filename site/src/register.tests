@@ -1,0 +1,31 @@
+import test_tabs { css, open_tab }
+import ./player { finish, sample_game }
+
+with test_tabs
+
+test "the register lists every patch in order of birth, and can be sorted" {
+  tab = open_tab("/")
+  babies = finish(tab, sample_game)
+  expect tab.texts(css(".owner b")) == babies.names
+  expect tab.texts(css("tbody tr > :nth-child(3)")).join(", ")
+    == "7 rounds, 2 rounds, 7 rounds, 6 rounds, 2 rounds, 4 rounds, 3 rounds, 2 rounds, 1 round, 0 rounds"
+  expect tab.texts(css("tbody tr > :nth-child(5)"))[7] == "Passed over for {babies.names[4]}’s."
+
+  tab.click("Familiar for")
+  expect tab.texts(css(".owner b"))[..2] == [babies.names[9], babies.names[8]]
+}
+
+test "the lifelines have a stitch for each patch in each round" {
+  tab = open_tab("/")
+  _ = finish(tab, sample_game)
+  expect Stitch.all.map(stitch => tab.count(css(".lifeline .stitch-{stitch.name}")))
+    == [21, 4, 3, 34, 3, 5]
+}
+
+test "a long game's register goes on to a second page" {
+  set_time_limit(120s)
+  tab = open_tab("/")
+  babies = finish(tab, List.filled_by(21, round => round + 3) + [0, 1, 2])
+  tab.click("Next page")
+  expect tab.texts(css(".owner b")) == babies.names[25..]
+}
