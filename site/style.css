@@ -37,9 +37,6 @@ main {
 h1, h2, h3, p { margin: 0; }
 h1, h2, h3 { font-weight: 400; letter-spacing: 0; }
 
-.masthead { display: flex; align-items: center; gap: 0.3rem; height: 4rem; }
-.masthead h1 { margin-inline-end: auto; font-size: 1.75em; font-style: italic; white-space: nowrap; }
-
 /* Some browsers won't paint with patterns that are under `display: none`. */
 .fabrics { position: absolute; width: 0; height: 0; }
 .swatch { display: block; width: 100%; border-radius: 2px; box-shadow: 0 1px 4px #0004; }
@@ -95,8 +92,6 @@ button.primary:not(:focus-visible) { outline: 1px dashed #fff9; outline-offset: 
 
 @media (width < 50rem) and (orientation: portrait) {
   :root { --font-size: 1rem; }
-  .masthead { height: 3rem; }
-  .masthead h1 { font-size: 1.4em; }
   .label { padding: 1.15rem 1.25rem; outline-offset: -0.4rem; }
   .label h2 { font-size: 1.45em; }
 

@@ -1,4 +1,5 @@
 import ./keepsake { Keepsake }
+import ./masthead { Masthead }
 import ./patch_art { Fabrics }
 import ./play { Play }
 import ./session
@@ -7,7 +8,7 @@ view Page() {
   // The focus moves to the next button after a guess, so a held Enter would skip past the answer.
   <main class="light" on.keydown.enter={if event.repeat { event.prevent_default() }}>
     <Fabrics/>
-    <header class="masthead"><h1>"The Newest Patch"</h1></header>
+    <Masthead/>
     if session.game.phase == :finished {
       <Keepsake game={session.game}>
         <button class="primary" on.click={session.start_over()}>"Begin a new quilt"</button>

@@ -1,11 +1,15 @@
 // The game that's being played, and the moves that the views can make in it.
+import storage
+import ./records { Record, record_of }
 import ./families { Family }
 import ./games { Game }
 
 const gathering_time = 450ms
 const spreading_time = 600ms
 
-pub var game = new_game()
+live saved = storage.slot<Record?>("game", none, on.outside_change: follow_other_tab())
+
+pub var game = @saved.value?.replay() else new_game()
 pub live family = Family(@game.quilt.seed)
 
 // Between rounds, the patches are gathered into a pile and then spread out again. If they slid
@@ -16,7 +20,9 @@ pub live is_resewing = go_on.running
 fn new_game() -> Game { Game(Random.below(1_000_000_000)) }
 
 pub fn touch(place: Size) {
-  if not @is_resewing { @game.touch(place) }
+  if @is_resewing { return }
+  @game.touch(place)
+  save()
 }
 
 pub action go_on() {
@@ -25,13 +31,26 @@ pub action go_on() {
   @is_gathering = true
   await sleep(gathering_time)
   @game.go_on()
+  save()
   @is_gathering = false
   Window.focus("quilt")
   await sleep(spreading_time)
 }
 
 pub fn start_over() {
+  switch_to(new_game())
+  save()
+}
+
+fn save() { @saved.set(record_of(@game)) }
+
+// Every tab shows the same game, so that an old tab can't save over a newer one's progress.
+fn follow_other_tab() {
+  if @saved.value?.replay() is some(theirs) { switch_to(theirs) }
+}
+
+fn switch_to(take other: Game) {
   go_on.stop()
   @is_gathering = false
-  @game = new_game()
+  @game = other
 }

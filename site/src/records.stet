@@ -1,0 +1,29 @@
+// A game as it's saved. It's restored by playing it again, so whatever is in storage, a restored
+// game keeps every rule.
+import json { Json }
+import ./games { Game }
+
+// `has_gone_on` says that the player has left the answer to the last of their `touches`.
+pub data Record { seed: Int, touches: List<Size> = [], has_gone_on: Bool = false }
+pub Record is Json
+
+pub fn record_of(game: Game) -> Record {
+  Record {
+    seed: game.quilt.seed,
+    touches: game.guesses.map(guess => guess.touched),
+    has_gone_on: game.phase == :seeking or game.phase == :finished,
+  }
+}
+
+// Returns none if no game could have gone this way.
+pub fn Record.replay(self) -> Game? {
+  var game = Game(@seed)
+  for number in @touches {
+    game.go_on()
+    if game.phase != :seeking { return none }
+    game.touch(try game.quilt.order.find(number))
+  }
+
+  if @has_gone_on { game.go_on() }
+  game
+}

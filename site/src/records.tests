@@ -1,0 +1,25 @@
+import ./helpers { played }
+
+test "a game comes back just as it was, at every step" (seed: u32, places: List<u8>) {
+  var game = Game(seed)
+  for place in places[..min(places.size, 12)] {
+    expect record_of(game).replay() == game
+    game.go_on()
+    expect record_of(game).replay() == game
+    game.touch(Int(place) % game.quilt.size())
+  }
+}
+
+test "a record of an impossible game is refused" {
+  expect Record { seed: 1, touches: [4] }.replay() is none
+  expect Record { seed: 1, touches: [0, 0, 0, 6] }.replay() is none
+}
+
+test "any record can be tried without a panic" (record: Record) { _ = record.replay() }
+
+// If this fails, a change has altered every quilt that people have saved.
+test "a seed still makes the quilt that it always has" {
+  quilt = played(2027, List.filled_by(14, round => round + 3)).quilt
+  expect quilt.patches[16].design.description() == "Bow Tie in red daisies with lilac"
+  expect quilt.order == [5, 1, 2, 15, 6, 4, 10, 0, 7, 16, 8, 11, 9, 14, 13, 12, 3]
+}

@@ -1,0 +1,63 @@
+import test_tabs { css, open_tab, wait }
+import ./player { finish, headline, next_birth, patches, play, tally }
+
+with test_tabs
+
+test "a reload keeps the round, and doesn't take back a mistake" {
+  tab = open_tab("/")
+  _ = play(tab, [3, 0])
+  tab.reload()
+  expect tally(tab) == ["5", "1", "1 of 3"] and tab.count(css(".mark-mistaken")) == 1
+  newest = next_birth(tab)
+  before = patches(tab)
+  tab.reload()
+  expect patches(tab) == before and tab.count(css(".mark")) == 0
+  player.touch(tab, newest)
+  expect tally(tab) == ["6", "2", "1 of 3"]
+}
+
+test "two tabs that go on at the same moment add one patch, and share one guess" {
+  first = open_tab("/")
+  _ = play(first, [3])
+  second = open_tab("/")
+  first.click("Welcome the next baby")
+  wait(200ms)
+  second.click("Welcome the next baby")
+  wait(2s)
+  expect patches(first).size == 5 and patches(second) == patches(first)
+  second.click(css("#place-0"))
+  wait(1s)
+  expect headline(first) == headline(second) and first.is_visible("Welcome the next baby")
+}
+
+test "a damaged save starts a new game" {
+  tab = open_tab("/")
+  tab.store(:local, "game", each("nonsense", `{"seed":1,"touches":[99]}`))
+  tab.reload()
+  expect tally(tab) == ["3", "0", "0 of 3"]
+}
+
+test "the game can be played to the end when nothing can be saved" {
+  tab = open_tab("/")
+  tab.set_storage_full(true)
+  _ = finish(tab, [0, 0, 0])
+  expect tab.count(css(".tag")) == 6
+}
+
+test "starting over asks first" {
+  tab = open_tab("/")
+  _ = play(tab, [3])
+  tab.click("Start over")
+  tab.click("Keep sewing")
+  expect tally(tab) == ["4", "1", "0 of 3"]
+}
+
+test "starting over in the middle of resewing leaves time to see the new heirlooms" {
+  tab = open_tab("/")
+  _ = play(tab, [3])
+  tab.click("Welcome the next baby")
+  tab.click("Start over")
+  tab.click("Unpick it")
+  wait(2s)
+  expect tally(tab) == ["3", "0", "0 of 3"] and tab.count(css(".gathering")) == 0
+}
