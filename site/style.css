@@ -72,7 +72,8 @@ h1, h2, h3 { font-weight: 400; letter-spacing: 0; }
   line-height: 1.4;
 }
 
-.label h2 { font-size: 1.7em; font-style: italic; line-height: 1.15; }
+dialog { background: var(--linen); color: var(--ink); }
+.label h2, dialog h2 { font-size: 1.7em; font-style: italic; line-height: 1.15; }
 .hint { color: var(--faded-ink); font-style: italic; }
 
 .eyebrow {

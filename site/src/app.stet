@@ -9,8 +9,12 @@ view Page() {
   <main class="light" on.keydown.enter={if event.repeat { event.prevent_default() }}>
     <Fabrics/>
     <Masthead/>
-    if session.game.phase == :finished {
-      <Keepsake game={session.game}>
+    if session.taken_out is some(earlier) {
+      <Keepsake key={earlier.quilt.seed} game={earlier}>
+        <button class="primary" on.click={session.put_away()}>"Put it back in the chest"</button>
+      </Keepsake>
+    } else if session.game.phase == :finished {
+      <Keepsake key={session.game.quilt.seed} game={session.game}>
         <button class="primary" on.click={session.start_over()}>"Begin a new quilt"</button>
       </Keepsake>
     } else {

@@ -1,15 +1,20 @@
 // The title, and the buttons beside it.
 import icons { Icon }
 import widgets/dialog
+import ./gallery { Gallery }
 import ./session
 
 pub view Masthead() {
+  var is_chest_open = false
+
   <header>
     <h1>"The Newest Patch"</h1>
-    if session.game.phase is :seeking | :answered {
+    if session.taken_out is none and session.game.phase is :seeking | :answered {
       <Tool label="Start over" on.click={ask_to_start_over()}><Icon name={icons.scissors}/></Tool>
     }
+    <Tool label="Cedar chest" on.click={@is_chest_open = true}><Icon name={icons.archive}/></Tool>
   </header>
+  if @is_chest_open { <Gallery on.close={@is_chest_open = false}/> }
   <dialog.ConfirmDialog/>
 }
 

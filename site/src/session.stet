@@ -1,6 +1,7 @@
 // The game that's being played, and the moves that the views can make in it.
 import storage
 import ./records { Record, record_of }
+import ./chests { Chest }
 import ./families { Family }
 import ./games { Game }
 
@@ -8,9 +9,14 @@ const gathering_time = 450ms
 const spreading_time = 600ms
 
 live saved = storage.slot<Record?>("game", none, on.outside_change: follow_other_tab())
+live saved_chest = storage.slot("chest", Chest {})
 
 pub var game = @saved.value?.replay() else new_game()
 pub live family = Family(@game.quilt.seed)
+pub live chest = @saved_chest.value
+
+// An earlier keepsake, which is shown in place of the game until it's put away.
+pub var taken_out: Game? = none
 
 // Between rounds, the patches are gathered into a pile and then spread out again. If they slid
 // straight to their new places, the one that came from nowhere would be the answer.
@@ -32,6 +38,7 @@ pub action go_on() {
   await sleep(gathering_time)
   @game.go_on()
   save()
+  if @game.phase == :finished { keep_in_chest() }
   @is_gathering = false
   Window.focus("quilt")
   await sleep(spreading_time)
@@ -39,7 +46,19 @@ pub action go_on() {
 
 pub fn start_over() {
   switch_to(new_game())
+  @taken_out = none
   save()
+}
+
+pub fn show(take keepsake: Game) {
+  @taken_out = if keepsake == @game { none } else { keepsake }
+}
+
+pub fn put_away() { @taken_out = none }
+
+fn keep_in_chest() {
+  record = record_of(@game)
+  @saved_chest.change(it => it.keep(record))
 }
 
 fn save() { @saved.set(record_of(@game)) }

@@ -1,0 +1,16 @@
+.gallery { width: min(50rem, 100vw - 1.5rem); max-width: none; }
+header { display: flex; align-items: center; justify-content: space-between; }
+
+ul {
+  display: grid;
+  grid-template-columns: repeat(auto-fill, minmax(min(10rem, 40%), 1fr));
+  gap: 0.6rem;
+  margin: 0;
+  padding: 0;
+  list-style: none;
+}
+
+li { margin: 0; }
+li button { display: grid; gap: 0; width: 100%; padding: 0.5rem; border-radius: 6px; text-align: center; }
+li button:hover { background: #8c3b3218; }
+.thumbnail { width: 100%; height: auto; aspect-ratio: 1; margin-bottom: 0.3rem; }
