@@ -1,10 +1,12 @@
 // The screen that shows a finished quilt.
+import icons { Icon }
 import ./annotations { Annotations }
 import ./families { Family }
 import ./games { Game }
 import ./layouts { Layout }
 import ./memories { mix_ups, rounds_familiar }
 import ./portraits { MixUp, Portrait }
+import ./poster
 import ./quilt_art { QuiltArt }
 import ./register { Register }
 import ./wall { Spot, Wall }
@@ -36,7 +38,12 @@ pub view Keepsake(game: Game, children: view()) {
       <div class="details" aria-live="polite">
         if @chosen is some(number) { <PatchStory game={game} number={number}/> } else { <Key/> }
       </div>
-      <footer>children()</footer>
+      <footer>
+        children()
+        <button class="ghost" on.click={poster.download(game)}>
+          <Icon name={icons.download}/>"Save a picture"
+        </button>
+      </footer>
     </section>
   </div>
   <section class="chapter">
