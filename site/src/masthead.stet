@@ -2,6 +2,7 @@
 import icons { Icon }
 import widgets/dialog
 import ./gallery { Gallery }
+import ./preferences
 import ./session
 
 pub view Masthead() {
@@ -13,6 +14,9 @@ pub view Masthead() {
       <Tool label="Start over" on.click={ask_to_start_over()}><Icon name={icons.scissors}/></Tool>
     }
     <Tool label="Cedar chest" on.click={@is_chest_open = true}><Icon name={icons.archive}/></Tool>
+    <Tool label="Sound" aria-pressed={preferences.has_sound} on.click={preferences.toggle_sound()}>
+      <Icon name={if preferences.has_sound { icons.volume_2 } else { icons.volume_x }}/>
+    </Tool>
   </header>
   if @is_chest_open { <Gallery on.close={@is_chest_open = false}/> }
   <dialog.ConfirmDialog/>

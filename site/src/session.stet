@@ -1,5 +1,7 @@
 // The game that's being played, and the moves that the views can make in it.
 import storage
+import ./music_box
+import ./preferences
 import ./records { Record, record_of }
 import ./chests { Chest }
 import ./families { Family }
@@ -26,9 +28,10 @@ pub live is_resewing = go_on.running
 fn new_game() -> Game { Game(Random.below(1_000_000_000)) }
 
 pub fn touch(place: Size) {
-  if @is_resewing { return }
+  if @is_resewing or @game.phase != :seeking { return }
   @game.touch(place)
   save()
+  if preferences.has_sound { music_box.answer(@game) }
 }
 
 pub action go_on() {
