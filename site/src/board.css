@@ -13,7 +13,19 @@
 }
 
 .gathering :global(.patch) { transform: var(--in-pile); }
-.gathering .mark { display: none; }
+.gathering :is(.mark, .color-names) { display: none; }
+
+.color-names {
+  position: absolute;
+  top: -0.35em;
+  left: 0;
+  padding-inline: 0.3em;
+  border-radius: 2px;
+  background: var(--ink);
+  color: #fff;
+  font: clamp(0.6rem, 1.2vw, 0.8rem) / 1.2 system-ui, sans-serif;
+  animation: appear 200ms 450ms backwards;
+}
 
 .mark {
   position: absolute;

@@ -1,6 +1,7 @@
 // The quilt during play.
 import ./games { Game }
 import ./layouts { Layout }
+import ./preferences
 import ./quilt_art { QuiltArt }
 import ./session
 import ./wall { Spot, Wall }
@@ -30,14 +31,18 @@ pub view Board(game: Game) {
   <Wall layout={@layout} class="board" class.gathering={session.is_gathering}>
     <QuiltArt quilt={game.quilt}></QuiltArt>
     for place, number in game.quilt.order key place {
+      design = game.quilt.patches[number].design
       mark = mark_of(game, number)
       <Spot
         layout={@layout}
         place={place}
-        aria-label={game.quilt.patches[number].design.description()}
+        aria-label={design.description()}
         aria-disabled={session.is_resewing or (game.phase != :seeking and mark != :newest)}
         on.click={press(place, event.click_count)}
       >
+        if preferences.has_color_names {
+          <span class="color-names">"{design.dye.name}, {design.accent.name}"</span>
+        }
         if mark is some(shown) {
           <span class="mark mark-{shown.name}"><span>{session.family.name(number)}</span></span>
         }

@@ -14,6 +14,13 @@ pub view Masthead() {
       <Tool label="Start over" on.click={ask_to_start_over()}><Icon name={icons.scissors}/></Tool>
     }
     <Tool label="Cedar chest" on.click={@is_chest_open = true}><Icon name={icons.archive}/></Tool>
+    <Tool
+      label="Color names"
+      aria-pressed={preferences.has_color_names}
+      on.click={preferences.toggle_color_names()}
+    >
+      <Icon name={icons.palette}/>
+    </Tool>
     <Tool label="Sound" aria-pressed={preferences.has_sound} on.click={preferences.toggle_sound()}>
       <Icon name={if preferences.has_sound { icons.volume_2 } else { icons.volume_x }}/>
     </Tool>

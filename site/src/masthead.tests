@@ -1,4 +1,5 @@
-import test_tabs { open_tab }
+import test_tabs { css, open_tab }
+import ./player { next_birth, patches }
 
 with test_tabs
 
@@ -8,4 +9,16 @@ test "the sound stays off after a reload" {
   tab.click("Sound")
   tab.reload()
   expect tab.attribute("Sound", "aria-pressed") == "false"
+}
+
+test "color names go on every patch alike" {
+  tab = open_tab("/")
+  _ = next_birth(tab)
+  expect tab.count(css(".color-names")) == 0
+  tab.click("Color names")
+  for place, patch in patches(tab) {
+    (dye, some(accent)) =
+      tab.texts(css(".color-names"))[place].cut_text(", ") else panic("one color")
+    expect patch.contains(" in {dye} ") and patch.ends_with(" with {accent}")
+  }
 }
