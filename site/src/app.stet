@@ -1,8 +1,11 @@
 import ./keepsake { Keepsake }
 import ./masthead { Masthead }
+import ./music_box { MusicBox, Speaker }
 import ./patch_art { Fabrics }
 import ./play { Play }
 import ./session
+
+with Speaker = MusicBox {}
 
 view Page() {
   // The focus moves to the next button after a guess, so a held Enter would skip past the answer.

@@ -1,7 +1,8 @@
 import test_tabs { css, open_tab }
-import ./player { finish, next_birth, tally, touch }
+import ./music_box { Speaker }
+import ./player { Silence, finish, next_birth, tally, touch }
 
-with test_tabs
+with test_tabs, Speaker = Silence {}
 
 test "the chest starts empty" {
   tab = open_tab("/")

@@ -1,7 +1,8 @@
 import test_tabs { css, open_tab }
-import ./player { finish, patches, sample_game, tally }
+import ./music_box { Speaker }
+import ./player { Silence, finish, patches, sample_game, tally }
 
-with test_tabs
+with test_tabs, Speaker = Silence {}
 
 test "each patch's tag has its owner, and how long it stayed familiar" {
   tab = open_tab("/")

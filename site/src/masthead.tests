@@ -1,7 +1,8 @@
 import test_tabs { css, open_tab }
-import ./player { next_birth, patches }
+import ./music_box { Speaker }
+import ./player { Silence, next_birth, patches }
 
-with test_tabs
+with test_tabs, Speaker = Silence {}
 
 test "the sound stays off after a reload" {
   tab = open_tab("/")

@@ -3,7 +3,12 @@ import browser
 import ./games { Game }
 
 // A pitch as MIDI numbers it, and a length in beats.
-type Note = (Int, Int)
+pub type Note = (Int, Int)
+
+// Tests put a silent speaker in the music box's place.
+pub port Speaker {
+  play(phrase: [Note])
+}
 
 const seconds_a_beat = 0.15
 const ring_seconds = 1.3
@@ -19,24 +24,31 @@ const lullaby: List<List<Note>> = [
 
 const sigh: List<Note> = [(63, 2), (60, 2)]
 
-// A browser allows sound only after a click or a key press, so this is made for the first note.
-var audio: AudioContext? = none
-
 // Plays the answer to the latest guess.
 pub fn answer(game: Game) {
   guess = game.guesses.last() else return
-  play(if guess.is_wrong() { sigh } else { lullaby[(game.found() - 1) % lullaby.size] })
+  Speaker.play(if guess.is_wrong() { sigh } else { lullaby[(game.found() - 1) % lullaby.size] })
 }
 
-fn play(phrase: [Note]) {
-  if @audio is none and window.supports("AudioContext") { @audio = AudioContext() }
-  context = @audio else return
-  var time = context.current_time
-  for (pitch, beats) in phrase {
-    frequency = 440.0 * 2.0.pow(F64(pitch - 69) / 12.0)
-    pluck(context, frequency, time, 0.11)
-    pluck(context, frequency * 4.0, time, 0.012)
-    time += F64(beats) * seconds_a_beat
+// A browser allows sound only after a click or a key press, so this is made for the first note.
+var audio: AudioContext? = none
+
+pub data MusicBox {}
+
+pub MusicBox is Speaker {
+  fn play(self, phrase: [Note]) {
+    if music_box.audio is none and window.supports("AudioContext") {
+      music_box.audio = AudioContext()
+    }
+
+    context = music_box.audio else return
+    var time = context.current_time
+    for (pitch, beats) in phrase {
+      frequency = 440.0 * 2.0.pow(F64(pitch - 69) / 12.0)
+      pluck(context, frequency, time, 0.11)
+      pluck(context, frequency * 4.0, time, 0.012)
+      time += F64(beats) * seconds_a_beat
+    }
   }
 }
 

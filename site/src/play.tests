@@ -1,7 +1,8 @@
 import test_tabs { css, open_tab, wait }
-import ./player { headline, next_birth, patches, tally, touch }
+import ./music_box { Speaker }
+import ./player { Silence, headline, next_birth, patches, tally, touch }
 
-with test_tabs
+with test_tabs, Speaker = Silence {}
 
 test "the page opens on three named heirlooms, and touching one costs nothing" {
   tab = open_tab("/")

@@ -1,5 +1,12 @@
 // Plays the page as a person would, by remembering what was on it.
 import test_tabs { BrowserTab, css, wait }
+import ./music_box { Note, Speaker }
+
+pub data Silence {}
+
+pub Silence is Speaker {
+  fn play(self, _phrase: [Note]) {}
+}
 
 // The description of the patch in each place.
 pub fn patches(tab: BrowserTab) -> List<Text> {

@@ -1,7 +1,8 @@
 import test_tabs { css, open_tab }
-import ./player { finish, sample_game }
+import ./music_box { Speaker }
+import ./player { Silence, finish, sample_game }
 
-with test_tabs
+with test_tabs, Speaker = Silence {}
 
 test "the register lists every patch in order of birth, and can be sorted" {
   tab = open_tab("/")

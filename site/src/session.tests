@@ -1,7 +1,8 @@
 import test_tabs { css, open_tab, wait }
-import ./player { finish, headline, next_birth, patches, play, tally }
+import ./music_box { Speaker }
+import ./player { Silence, finish, headline, next_birth, patches, play, tally }
 
-with test_tabs
+with test_tabs, Speaker = Silence {}
 
 test "a reload keeps the round, and doesn't take back a mistake" {
   tab = open_tab("/")
