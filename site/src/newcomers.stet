@@ -85,12 +85,14 @@ table loans_for(generation: Generation) -> List<List<Feature>> {
 }
 
 // Every patch's number, in a random order that leans toward the oldest. It leans away from blocks
-// that have been copied already, or one of them would take over the quilt.
+// and dyes that have been copied already, or one of them would take over the quilt.
 fn favorites(seen: [Patch], edit rng: Rng) -> List<Size> {
   var ranked = List<(Int, Size)>()
   for number, patch in seen {
     copies = seen.count(other => other.design.block == patch.design.block)
-    ranked.push((rng.between(50, 1000) * (seen.size + 2 * number) * copies * copies, number))
+    same_dye = seen.count(other => other.design.dye == patch.design.dye)
+    handicap = (seen.size + 2 * number) * (copies * same_dye).pow(2)
+    ranked.push((rng.between(50, 1000) * handicap, number))
   }
 
   ranked.sorted().map(((_, number)) => number)

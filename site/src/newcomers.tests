@@ -40,15 +40,23 @@ test "the designs outlast any player" {
 }
 
 test "older patches are favorites more often, and any patch can be one" {
-  patches = family(1, 9)
-  var rng = random.new(1), firsts = List.filled(9, 0)
+  patches = family(1, 6)  // These share nothing, so only their ages count.
+  var rng = random.new(1), firsts = List.filled(6, 0)
   for _ in 0..2000 { firsts[favorites(patches, edit rng)[0]] += 1 }
-  expect firsts[0] > 2 * firsts[8] and firsts.all(count => count > 50)
+  expect firsts[0] > 2 * firsts[5] and firsts.all(count => count > 50)
 }
 
 test "it's rare for one block to fill more than a quarter of the quilt" {
   crowded = List.filled_by(100, seed => family(seed, 20)).count(patches => {
     Block.all.any(block => patches.count(patch => patch.design.block == block) > 5)
+  })
+
+  expect crowded <= 5
+}
+
+test "it's rare for one dye to fill more than a third of the quilt" {
+  crowded = List.filled_by(100, seed => family(seed, 24)).count(patches => {
+    Dye.all.any(dye => patches.count(patch => patch.design.dye == dye) > 8)
   })
 
   expect crowded <= 5

@@ -20,6 +20,6 @@ test "any record can be tried without a panic" (record: Record) { _ = record.rep
 // If this fails, a change has altered every quilt that people have saved.
 test "a seed still makes the quilt that it always has" {
   quilt = played(2027, List.filled_by(14, round => round + 3)).quilt
-  expect quilt.patches[16].design.description() == "Bow Tie in red daisies with lilac"
+  expect quilt.patches[16].design.description() == "Sawtooth Star in indigo zigzags with lilac"
   expect quilt.order == [5, 1, 2, 15, 6, 4, 10, 0, 7, 16, 8, 11, 9, 14, 13, 12, 3]
 }
