@@ -27,6 +27,8 @@ body {
 }
 
 main {
+  --secondary: #e9dcbf;
+  --accent: #e0d0ad;
   max-width: 80rem;
   margin-inline: auto;
   padding: 0 clamp(0.7rem, 3vw, 2.5rem) 1rem;
@@ -74,6 +76,7 @@ h1, h2, h3 { font-weight: 400; letter-spacing: 0; }
 
 dialog { background: var(--linen); color: var(--ink); }
 .label h2, dialog h2 { font-size: 1.7em; font-style: italic; line-height: 1.15; }
+dialog.confirm h2 { margin-bottom: 0.5rem; }
 .hint { color: var(--faded-ink); font-style: italic; }
 
 .eyebrow {
@@ -84,21 +87,33 @@ dialog { background: var(--linen); color: var(--ink); }
   text-transform: uppercase;
 }
 
-button.primary {
+.label button.primary {
   min-height: 2.9rem;
   font-size: 1.05em;
 }
 
 button.primary:not(:focus-visible) { outline: 1px dashed #fff9; outline-offset: -5px; }
 
-@media (width < 50rem) and (orientation: portrait) {
+@media (orientation: portrait) or (height < 32rem) {
   :root { --font-size: 1rem; }
   .label { padding: 1.15rem 1.25rem; outline-offset: -0.4rem; }
   .label h2 { font-size: 1.45em; }
+}
 
+/* On a phone that's held sideways, the quilt gets nearly all of the height. */
+@media (height < 32rem) {
   .room {
-    --quilt-height: max(19rem, 100svh - 25rem);
-    grid-template: "tally" "wall" "label" 1fr / minmax(0, 1fr);
+    --quilt-height: max(14rem, 100svh - 4rem);
+    grid-template-rows: auto auto 1fr;
+    row-gap: 0.3rem;
+  }
+}
+
+@media (orientation: portrait) {
+  .room {
+    --quilt-height: max(20rem, 100svh - 24rem);
+    grid-template: "tally" "wall" "label" 1fr / minmax(0, 44rem);
+    justify-content: center;
     gap: 0.4rem;
     min-height: 0;
   }

@@ -42,7 +42,7 @@ fn anchor(quilt: Quilt, number: Size, index: Int) -> Point {
 view Tag(game: Game, number: Size, at: Point) {
   live was_mistaken = mix_ups(game.guesses).any(guess => guess.touched == number)
 
-  <g class="tag" transform="translate({at.0} {at.1 - 8}) rotate({number * 5 % 7 - 3})">
+  <g class="tag" transform="translate({at.0} {at.1 - 17}) rotate({number * 5 % 7 - 3})">
     <rect x="-33" y="-13" width="67" height="30" rx="2" fill={ink} opacity="0.35"/>
     <rect
       x="-34"

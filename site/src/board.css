@@ -17,20 +17,26 @@
 
 .color-names {
   position: absolute;
-  top: -0.35em;
+  top: -0.45em;
   left: 0;
   padding-inline: 0.3em;
   border-radius: 2px;
   background: var(--ink);
   color: #fff;
-  font: clamp(0.6rem, 1.2vw, 0.8rem) / 1.2 system-ui, sans-serif;
+  font: clamp(0.6rem, 9cqw, 0.85rem) / 1.2 system-ui, sans-serif;
+  white-space: nowrap;
   animation: appear 200ms 450ms backwards;
 }
+
+@container (width < 6rem) {
+  .ending { display: none; }
+}
+
+.board :global(.spot:has(.mark)) { z-index: 1; }
 
 .mark {
   position: absolute;
   inset: 0;
-  z-index: 1;
   border-radius: 2px;
   color: var(--ink);
   animation: appear 400ms 450ms backwards;

@@ -41,7 +41,9 @@ pub view Board(game: Game) {
         on.click={press(place, event.click_count)}
       >
         if preferences.has_color_names {
-          <span class="color-names">"{design.dye.name}, {design.accent.name}"</span>
+          <span class="color-names">
+            <ColorName name={design.dye.name}/>", "<ColorName name={design.accent.name}/>
+          </span>
         }
         if mark is some(shown) {
           <span class="mark mark-{shown.name}"><span>{session.family.name(number)}</span></span>
@@ -49,4 +51,9 @@ pub view Board(game: Game) {
       </Spot>
     }
   </Wall>
+}
+
+// A small patch has room for just the first three letters.
+view ColorName(name: Str) {
+  {name[..3]}<span class="ending">{name[3..]}</span>
 }

@@ -1,3 +1,6 @@
+.keepsake { animation: unfold 700ms ease-out; }
+@keyframes unfold { from { opacity: 0; } }
+
 .label { display: grid; align-content: start; gap: 0.55rem; }
 footer { display: grid; gap: 0.5rem; }
 h3 { font-size: 1.25em; font-style: italic; }
@@ -28,7 +31,7 @@ h3 { font-size: 1.25em; font-style: italic; }
 
 .mix-ups li { margin: 0; }
 
-@media (width >= 50rem) or (orientation: landscape) {
+@media (orientation: landscape) and (height >= 32rem) {
   .room.keepsake > .label { grid-row: 1 / -1; align-self: center; }
   .mix-ups .eyebrow { text-align: center; }
 

@@ -1,4 +1,4 @@
-header { display: flex; align-items: center; height: 4rem; }
+header { display: flex; align-items: center; gap: 2px; height: 4rem; }
 h1 { margin-inline-end: auto; font-size: 1.75em; font-style: italic; white-space: nowrap; }
 
 button { color: var(--chalk); font-size: 0.9em; outline-color: var(--linen); }

@@ -13,6 +13,7 @@ test "the sound stays off after a reload" {
 }
 
 test "color names go on every patch alike" {
+  set_time_limit(120s)
   tab = open_tab("/")
   _ = next_birth(tab)
   expect tab.count(css(".color-names")) == 0

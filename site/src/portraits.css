@@ -21,7 +21,7 @@ figure { margin: 0; }
 figcaption { margin-top: 0.45rem; color: var(--faded-ink); font-size: 0.85em; line-height: 1.2; }
 figcaption b { display: block; color: var(--ink); font-size: 1.15em; }
 
-@media (width < 50rem) and (orientation: portrait) {
+@media (orientation: portrait) or (height < 32rem) {
   .portrait { grid-template-columns: 4.2rem 1fr; }
   .mix-up { grid-template-columns: 4.6rem 4.6rem 1fr; gap: 0.9rem; }
   .mix-up > p { grid-column: auto; text-align: start; }

@@ -26,7 +26,7 @@
 .lifeline {
   display: grid;
   grid-auto-flow: column;
-  grid-auto-columns: minmax(0, 1.3rem);
+  grid-auto-columns: minmax(0, 1fr);
   place-items: center;
   gap: 3px;
   width: min(22rem, 45vw);

@@ -2,7 +2,7 @@
 .story > div { display: grid; gap: 0.55rem; }
 .task { font-size: 1.15em; }
 
-@media (width < 50rem) and (orientation: portrait) {
+@media (orientation: portrait) or (height < 32rem) {
   .story { gap: 0.7rem; }
   .story > div { gap: 0.3rem; }
 }

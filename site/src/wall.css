@@ -48,6 +48,7 @@
 .spot {
   all: unset;
   position: absolute;
+  container-type: inline-size;
   border-radius: 2px;
   cursor: pointer;
   touch-action: manipulation;
@@ -56,7 +57,7 @@
 }
 
 .spot[aria-disabled="true"] { cursor: default; }
-.spot[aria-pressed="true"] { box-shadow: 0 0 1rem 6px #0009; outline: 4px solid var(--gold); outline-offset: 5px; }
+.spot[aria-pressed="true"] { box-shadow: 0 0 0 5px var(--ink), 0 0 0 8px var(--linen); }
 
 .spot:focus-visible {
   z-index: 2;
@@ -69,4 +70,9 @@
   .spot:hover:not([aria-disabled="true"], [aria-pressed="true"], :focus-visible) {
     box-shadow: 0 0 0 5px var(--linen), 0 0.5rem 1.2rem 4px #0008;
   }
+}
+
+@media (height < 32rem) {
+  .wall { align-items: start; padding: 0; }
+  .rod { display: none; }
 }

@@ -1,0 +1,39 @@
+import test_tabs { css, open_tab, wait }
+import ./player { Silence, finish, play, tally }
+
+with test_tabs, Speaker = Silence {}
+
+test "on a phone, the quilt and the next button are in view together" {
+  set_time_limit(120s)
+  (width, height) = each((375, 740), (844, 390))
+  tab = open_tab("/")
+  tab.resize(width, height)
+  _ = play(tab, [0])
+  for box in [tab.bounding_box(css("#quilt")), tab.bounding_box("Welcome the next baby")] {
+    expect box.y >= 0.0 and box.y + box.height <= F64(height)
+  }
+
+  expect not tab.overflows_horizontally(css("html"))
+}
+
+test "the keepsake fits a narrow phone" {
+  set_time_limit(120s)
+  tab = open_tab("/")
+  tab.resize(320, 640)
+  _ = finish(tab, [0, 1, 2])
+  expect not tab.overflows_horizontally(css("html"))
+}
+
+test "a double click that begins a quilt doesn't skip its heirlooms" {
+  set_time_limit(120s)
+  tab = open_tab("/")
+  _ = finish(tab, [0, 1, 2])
+  tab.double_click("Begin a new quilt")
+  wait(2s)
+  expect tally(tab) == ["3", "0", "0 of 3"]
+}
+
+test "a random run of clicks, keys and reloads doesn't break the page" {
+  set_time_limit(240s)
+  open_tab("/").run_random_steps(80)
+}
