@@ -1,6 +1,6 @@
-import test_tabs { css, open_tab }
+import test_tabs { css, open_tab, wait }
 import ./music_box { Speaker }
-import ./player { Silence, finish, sample_game }
+import ./player { Silence, finish, next_birth, patches, sample_game, touch }
 
 with test_tabs, Speaker = Silence {}
 
@@ -29,4 +29,26 @@ test "a long game's register goes on to a second page" {
   babies = finish(tab, List.filled_by(21, round => round + 3) + [0, 1, 2])
   tab.click("Next page")
   expect tab.texts(css(".owner b")) == babies.names[25..]
+}
+
+test "the keepsake's years are the ones that were shown at each birth" {
+  tab = open_tab("/")
+  heirloom = patches(tab)[0]
+  var years = List<Text>()
+  for _ in 0..3 {
+    _ = next_birth(tab)
+    years.push(tab.texts(css(".eyebrow"))[0].replace(" · first generation", ""))
+    touch(tab, heirloom)
+  }
+
+  tab.click("See the keepsake")
+  wait(2s)
+  born = tab.texts(css("tbody tr > :nth-child(2)"))
+  expect born[3..] == years
+  expect tab.texts(css(".eyebrow")) == [
+    "A keepsake · {born[0]}–{years[2]}",
+    "Thread 1 · {years[0]}",
+    "Thread 2 · {years[1]}",
+    "Thread 3 · {years[2]}",
+  ]
 }
