@@ -47,7 +47,11 @@ h1, h2, h3 { font-weight: 400; letter-spacing: 0; }
 .room {
   --quilt-height: max(14rem, 100svh - 9rem);
   display: grid;
-  grid-template: "wall tally" 1fr "wall label" minmax(min(29rem, 60svh), max-content) "wall ." 0.4fr / minmax(0, 1fr) min(24rem, 42%);
+  grid-template:
+    "wall tally" 1fr
+    "wall label" minmax(min(29rem, 60svh), max-content)
+    "wall ." 0.4fr
+    / minmax(0, 1fr) min(24rem, 42%);
   gap: 1rem clamp(1rem, 3vw, 3rem);
   min-height: calc(100svh - 5rem);
 }

@@ -62,7 +62,8 @@ pub view Keepsake(game: Game, children: view()) {
 
 view Key() {
   <p>
-    "Each tag counts the rounds that a patch stayed familiar, until you took it for new or the quilt was done."
+    "Each tag counts the rounds that a patch stayed familiar, "
+    "until you took it for new or the quilt was done."
   </p>
   <p>
     "Each thread runs from a patch "<span class="touched">"you touched"</span>" to "

@@ -81,7 +81,12 @@ table loans_for(generation: Generation) -> List<List<Feature>> {
   :first  => []
   :second => [[:print, :dye], [:dye, :accent]]
   :third  => [[:block, :print], [:block, :dye], [:block, :accent]]
-  :fourth => [[:block, :print, :dye], [:block, :print, :accent], [:block, :dye, :accent], [:print, :dye, :accent]]
+  :fourth => [
+    [:block, :print, :dye],
+    [:block, :print, :accent],
+    [:block, :dye, :accent],
+    [:print, :dye, :accent],
+  ]
 }
 
 // Every patch's number, in a random order that leans toward the oldest. It leans away from blocks

@@ -16,12 +16,11 @@ pub view QuiltArt(quilt: Quilt, children: view(), ...svg) {
   live turns = sewing.turns(quilt.seed, quilt.size())
 
   <svg viewBox="0 0 {@layout.width()} {@layout.height()}" aria-hidden="true" ...>
-    <g class="backing">
-      <Backing layout={@layout}/>
-      for i, cell in @layout.blanks key i { <Blank cell={cell}/> }
-    </g>
+    <Backing layout={@layout}/>
+    for i, cell in @layout.blanks key i { <Blank cell={cell}/> }
     for place, cell in @layout.places key place {
       <g transform="translate({cell.left()} {cell.top()})">
+        // board.css uses these variables to gather the patches into a pile.
         <g
           class="patch"
           style.--to-middle-x="{@layout.width() / 2 - cell.middle().0}px"
@@ -76,11 +75,13 @@ fn sawteeth(width: Int, height: Int) -> Text {
   (half, reach) = (sashing / 2, border - binding - 5)
   var path = ""
   for x in border..width - border by sashing {
-    path += "M{x} {border}l{half} {-reach}l{half} {reach}zM{x} {height - border}l{half} {reach}l{half} {-reach}z"
+    path += "M{x} {border}l{half} {-reach}l{half} {reach}z"
+    path += "M{x} {height - border}l{half} {reach}l{half} {-reach}z"
   }
 
   for y in border..height - border by sashing {
-    path += "M{border} {y}l{-reach} {half}l{reach} {half}zM{width - border} {y}l{reach} {half}l{-reach} {half}z"
+    path += "M{border} {y}l{-reach} {half}l{reach} {half}z"
+    path += "M{width - border} {y}l{reach} {half}l{-reach} {half}z"
   }
 
   path

@@ -57,7 +57,8 @@ pub fn confusions(guesses: [Guess], number: Size, family: Family) -> Text {
 }
 
 pub fn summary(game: Game) -> Text {
-  "You found {game.found()} of {game.guesses.size} newcomers. With {game.quilt.size()} patches, it’s big enough {fit(game.quilt.size())}."
+  "You found {game.found()} of {game.guesses.size} newcomers. "
+    + "With {game.quilt.size()} patches, it’s big enough {fit(game.quilt.size())}."
 }
 
 table fit(patches: Size) -> Str {
