@@ -10,6 +10,9 @@ test "each patch's tag has its owner, and how long it stayed familiar" {
   expect tab.texts(css(".summary"))
     == ["You found 4 of 7 newcomers. With 10 patches, it’s big enough for a cradle."]
 
+  // Only the two that were taken for new are in red.
+  expect tab.texts(css(`.tag text[fill="#c22f2a"]`)) == ["2 rounds", "2 rounds"]
+
   tags = tab.texts(css(".tag text"))
   for number, rounds in [7, 2, 7, 6, 2, 4, 3, 2, 1, 0] {
     place = patches(tab).find("{babies.names[number]}’s patch") else panic("no such patch")
@@ -22,12 +25,14 @@ test "each mix-up has a card, and a thread between its two patches" {
   set_time_limit(120s)
   tab = open_tab("/")
   babies = finish(tab, sample_game)
-  expect tab.count(css(".thread")) == 3
+  threads = tab.bounding_boxes(css(".thread"))
+  expect threads.size == 3
   for i, (touched, newest) in [(1, 5), (4, 7), (1, 9)] {
     for (end, number) in [("touched", touched), ("newest", newest)] {
       card = ".mix-ups li:nth-child({i + 1}) .{end}"
       expect tab.name_of(css("{card} .swatch")) == babies.patches[number]
       expect tab.texts(css("{card} b")) == [babies.names[number]]
+      expect tab.bounding_box(css(".{end}-{i + 1}")).overlaps(threads[i])
       expect tab.bounding_box(css(".{end}-{i + 1}"))
         .overlaps(tab.bounding_box("{babies.names[number]}’s patch"))
     }

@@ -79,6 +79,7 @@ test "holding Enter down doesn't skip the answer" {
   tab = open_tab("/")
   tab.focus(next_birth(tab))
   tab.key_down("enter")
+  wait(1s)
   tab.key_repeat("enter")
   tab.key_up("enter")
   wait(2s)
