@@ -34,6 +34,7 @@ main {
   padding: 0 clamp(0.7rem, 3vw, 2.5rem) 1rem;
   background: none;
   color: inherit;
+  outline: none;
 }
 
 h1, h2, h3, p { margin: 0; }

@@ -8,8 +8,8 @@ import ./session
 with Speaker = MusicBox {}
 
 view Page() {
-  // The focus moves to the next button after a guess, so a held Enter would skip past the answer.
-  <main class="light" on.keydown.enter={if event.repeat { event.prevent_default() }}>
+  // The tabindex lets this catch the focus when a screen and its buttons go away.
+  <main class="light" tabindex="-1">
     <Fabrics/>
     <Masthead/>
     if session.taken_out is some(earlier) {
