@@ -3,6 +3,7 @@ import ./masthead { Masthead }
 import ./music_box { MusicBox, Speaker }
 import ./patch_art { Fabrics }
 import ./play { Play }
+import ./records { record_of }
 import ./session
 
 with Speaker = MusicBox {}
@@ -13,11 +14,11 @@ view Page() {
     <Fabrics/>
     <Masthead/>
     if session.taken_out is some(earlier) {
-      <Keepsake key={earlier.quilt.seed} game={earlier}>
+      <Keepsake key={record_of(earlier)} game={earlier}>
         <button class="primary" on.click={session.put_away()}>"Put it back in the chest"</button>
       </Keepsake>
     } else if session.game.phase == :finished {
-      <Keepsake key={session.game.quilt.seed} game={session.game}>
+      <Keepsake key={record_of(session.game)} game={session.game}>
         <button class="primary" on.click={session.start_over()}>"Begin a new quilt"</button>
       </Keepsake>
     } else {

@@ -1,12 +1,27 @@
 // The cedar chest, where finished quilts are kept.
 import json { Json }
+import ./games { Game }
 import ./records { Record }
 
 pub const capacity = 12
 
-// The latest quilt is first.
+// The latest quilt is first. This is read from storage, so a record may not be of a finished game.
 pub data Chest { quilts: List<Record> = [] }
 pub Chest is Json
+
+pub fn Chest.keepsakes(self) -> List<Game> {
+  claim every game in result { game.phase == :finished }
+  claim every record in @quilts { if record.keepsake() is some(game) { result.has(game) } }
+
+  @quilts.filter_map(record => record.keepsake())
+}
+
+// A record that can't be shown would take up room, and keep out a keepsake with the same seed.
+pub fn Chest.tidy(edit self) {
+  claim @quilts == (old @quilts).filter(record => record.keepsake() is not none)
+
+  @quilts.retain(record => record.keepsake() is not none)
+}
 
 // When the chest is full, its smallest quilt makes room.
 pub fn Chest.keep(edit self, quilt: Record) {

@@ -7,7 +7,7 @@ import ./quilt_art { QuiltArt }
 import ./session
 
 pub view Gallery(on.close) {
-  live games = session.chest.quilts.filter_map(record => record.replay())
+  live games = session.chest.keepsakes()
 
   fn take_out(game: Game) {
     session.show(game)

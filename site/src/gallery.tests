@@ -29,3 +29,41 @@ test "a keepsake can be taken out in the middle of a later round, and put back" 
   touch(tab, newest)
   expect tally(tab) == ["4", "1", "0 of 3"]
 }
+
+test "the chest shows only games that were finished, whatever is in storage" {
+  tab = open_tab("/")
+  others = each(
+    `{"seed":1,"touches":[3],"has_gone_on":true}`,
+    `{"seed":1,"touches":[0,0,0]}`,
+    `{"seed":1,"touches":[99],"has_gone_on":true}`,
+    `{"seed":1}`,
+  )
+  finished = `{"seed":2,"touches":[3,0,0,0],"has_gone_on":true}`
+  tab.store(:local, "chest", "\{\"quilts\":[{others},{finished}]}")
+  tab.reload()
+  tab.click("Cedar chest")
+  expect tab.texts(css("dialog small")) == ["7 patches"]
+  tab.click(css("dialog li button"))
+  expect tab.count(css(".tag")) == 7
+}
+
+test "an unfinished copy of a game doesn't keep its keepsake out of the chest" {
+  tab = open_tab("/")
+  tab.store(:local, "chest", `{"quilts":[{"seed":1,"touches":[3],"has_gone_on":true}]}`)
+  tab.store(:local, "game", `{"seed":1}`)
+  tab.reload()
+  _ = finish(tab, [3, 0, 0, 0])
+  tab.click("Cedar chest")
+  expect tab.texts(css("dialog small")) == ["7 patches"]
+}
+
+test "a patch that's chosen on one keepsake isn't looked for on a smaller one of the same family" {
+  tab = open_tab("/")
+  large = `{"seed":1,"touches":[3,4,0,0,0],"has_gone_on":true}`
+  small = `{"seed":1,"touches":[0,0,0],"has_gone_on":true}`
+  tab.store(:local, "game", large)
+  tab.reload()
+  tab.click("{Family(1).name(7)}’s patch")
+  tab.store(:local, "game", small)
+  expect tab.count(css(".tag")) == 6 and tab.is_visible("Touch any patch for its story.")
+}

@@ -27,3 +27,11 @@ pub fn Record.replay(self) -> Game? {
   if @has_gone_on { game.go_on() }
   game
 }
+
+// Returns none unless the game was played to its end.
+pub fn Record.keepsake(self) -> Game? {
+  claim if result is some(game) { game.phase == :finished }
+
+  game = try @replay()
+  if game.phase == :finished { game } else { none }
+}

@@ -61,7 +61,10 @@ pub fn put_away() { @taken_out = none }
 
 fn keep_in_chest() {
   record = record_of(@game)
-  @saved_chest.change(it => it.keep(record))
+  @saved_chest.change(it => {
+    it.tidy()
+    it.keep(record)
+  })
 }
 
 fn save() { @saved.set(record_of(@game)) }
