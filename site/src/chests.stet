@@ -11,7 +11,9 @@ pub Chest is Json
 
 pub fn Chest.keepsakes(self) -> List<Game> {
   claim every game in result { game.phase == :finished }
-  claim every record in @quilts { if record.keepsake() is some(game) { result.has(game) } }
+  claim every record in @quilts {
+    if record.keepsake() is some(game) { result.has(game) }
+  }
 
   @quilts.filter_map(record => record.keepsake())
 }

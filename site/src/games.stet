@@ -17,18 +17,26 @@ pub type Game {
   pub readonly guesses: List<Guess>,
 }
   // Each patch after the heirlooms gets one guess, which is a patch that was on the quilt then.
-  claim @quilt.size() == heirlooms + @guesses.size + (if @phase == :seeking { 1 } else { 0 })
-  claim every round, guess in @guesses {
-    guess.touched <= guess.newest and guess.newest == heirlooms + round
-  }
+  claim @quilt.patches.size == 3 + @guesses.size + (if @phase == :seeking { 1 } else { 0 })
+  claim are_rounds(@guesses)
+  claim if @phase == :opening { @guesses.is_empty() }
   claim if @phase == :answered { not @guesses.is_empty() }
   // Nobody is asked again after a third mistake.
-  claim count_mistakes(@guesses) <= mistakes_allowed
-  claim if @phase == :seeking { count_mistakes(@guesses) < mistakes_allowed }
+  claim wrong_guesses(@guesses) <= 3
+  claim if @phase == :seeking { wrong_guesses(@guesses) < 3 }
 
-fn count_mistakes(guesses: [Guess]) -> Int { guesses.count(guess => guess.is_wrong()) }
+// The claims spell out their own numbers and tests, so that a slip in the code can't change them.
+pub spec fn are_rounds(guesses: [Guess]) -> Bool {
+  every round, guess in guesses { guess.touched <= guess.newest and guess.newest == 3 + round }
+}
+
+pub spec fn wrong_guesses(guesses: [Guess]) -> Int {
+  guesses.count(guess => guess.touched != guess.newest)
+}
 
 pub fn Game.new(seed: Int) -> Game {
+  claim result.quilt.seed == seed and result.phase == :opening
+
   var quilt = Quilt(seed)
   for number in 0..heirlooms {
     invariant quilt.size() == number
@@ -39,19 +47,37 @@ pub fn Game.new(seed: Int) -> Game {
   Game { quilt, phase: :opening, guesses: [] }
 }
 
-pub fn Game.mistakes(self) -> Int { count_mistakes(@guesses) }
+pub fn Game.mistakes(self) -> Int {
+  claim result == wrong_guesses(@guesses)
 
-pub fn Game.found(self) -> Int { @guesses.size - @mistakes() }
+  @guesses.count(guess => guess.is_wrong())
+}
+
+pub fn Game.found(self) -> Int {
+  claim result == @guesses.count(guess => guess.touched == guess.newest)
+
+  @guesses.size - @mistakes()
+}
 
 // Answers the round with the patch in this place. At any other time, a touch does nothing.
 pub fn Game.touch(edit self, place: Size) {
-  spec counts = old @phase == :seeking and place < old @quilt.size()
+  spec counts = old @phase == :seeking and place < old @quilt.patches.size
+  spec newest = old @quilt.patches.size - 1
   claim identical(@quilt, old @quilt)
   claim if counts { @phase == :answered } else { identical(self, old self) }
 
+  // The earlier guesses are kept, and the new one is the patch that was touched.
+  claim if counts {
+    @guesses.size == old @guesses.size + 1 and @guesses[..@guesses.size - 1] == old @guesses
+  }
+
+  claim if counts and @guesses.last() is some(guess) {
+    guess.touched == @quilt.order[place] and guess.newest == newest
+  }
+
   // The newest patch is never called a mistake, and every other one is.
   claim if counts {
-    @mistakes() == old @mistakes() + (if @quilt.order[place] == @quilt.size() - 1 { 0 } else { 1 })
+    @mistakes() == old @mistakes() + (if @quilt.order[place] == newest { 0 } else { 1 })
   }
 
   if @phase != :seeking { return }
@@ -63,9 +89,9 @@ pub fn Game.touch(edit self, place: Size) {
 // Goes on to the next birth, or else to the keepsake. A round can't be skipped.
 pub fn Game.go_on(edit self) {
   spec is_between_rounds = old @phase == :opening or old @phase == :answered
-  claim @guesses == old @guesses
+  claim @guesses == old @guesses and @quilt.seed == old @quilt.seed
   claim if not is_between_rounds { identical(self, old self) }
-  claim if is_between_rounds and @mistakes() == mistakes_allowed { @phase == :finished }
+  claim if is_between_rounds and wrong_guesses(@guesses) == 3 { @phase == :finished }
   claim if @phase == :finished { identical(@quilt, old @quilt) }
   claim if is_between_rounds and @phase != :finished {
     @phase == :seeking and @quilt.patches[..@quilt.size() - 1] == old @quilt.patches

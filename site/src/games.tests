@@ -1,4 +1,4 @@
-import ./helpers { place_of, played }
+import ./helpers { flawless, place_of, played }
 
 test "the game goes on after two mistakes, and ends after three" {
   var game = played(1, [3, 0, 5, 5])
@@ -26,8 +26,9 @@ test "going on twice adds one patch" {
 
 type Move = touch(u8) | go_on
 
-test "no game ends before its third mistake" (seed: u32, moves: List<Move>) {
-  var game = Game(seed)
+// Random touches end a game within a few rounds, so the head start takes it to later generations.
+test "no game ends before its third mistake" (seed: u32, head_start: u8, moves: List<Move>) {
+  var game = flawless(seed, head_start % 20)
   for move in moves {
     match move {
       :touch(place) => game.touch(place % 8)

@@ -14,3 +14,8 @@ pub fn played(seed: Int, touches: [Int]) -> Game {
 
   game
 }
+
+// A game with no mistakes, which has just answered this many rounds.
+pub fn flawless(seed: Int, rounds: Int) -> Game {
+  played(seed, List.filled_by(rounds, round => round + 3))
+}

@@ -7,7 +7,16 @@ import ./games { Game }
 pub data Record { seed: Int, touches: List<Size> = [], has_gone_on: Bool = false }
 pub Record is Json
 
+spec fn is_record_of(record: Record, game: Game) -> Bool {
+  record.seed == game.quilt.seed
+    and record.touches.size == game.guesses.size
+    and every round, guess in game.guesses { guess.touched == record.touches[round] }
+}
+
 pub fn record_of(game: Game) -> Record {
+  claim is_record_of(result, game)
+  claim result.has_gone_on == (game.phase is :seeking | :finished)
+
   Record {
     seed: game.quilt.seed,
     touches: game.guesses.map(guess => guess.touched),
@@ -17,6 +26,10 @@ pub fn record_of(game: Game) -> Record {
 
 // Returns none if no game could have gone this way.
 pub fn Record.replay(self) -> Game? {
+  // A reload takes back no guess, and adds none.
+  claim if result is some(game) { is_record_of(self, game) }
+  claim if result is some(game) { @has_gone_on == (game.phase is :seeking | :finished) }
+
   var game = Game(@seed)
   for number in @touches {
     game.go_on()
@@ -30,7 +43,7 @@ pub fn Record.replay(self) -> Game? {
 
 // Returns none unless the game was played to its end.
 pub fn Record.keepsake(self) -> Game? {
-  claim if result is some(game) { game.phase == :finished }
+  claim if result is some(game) { game.phase == :finished and is_record_of(self, game) }
 
   game = try @replay()
   if game.phase == :finished { game } else { none }

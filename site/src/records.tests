@@ -1,7 +1,11 @@
-import ./helpers { played }
+import ./helpers { flawless, played }
 
-test "a game comes back just as it was, at every step" (seed: u32, places: List<u8>) {
-  var game = Game(seed)
+test "a game comes back just as it was, at every step" (
+  seed: u32,
+  head_start: u8,
+  places: List<u8>,
+) {
+  var game = flawless(seed, head_start % 16)
   for place in places[..min(places.size, 12)] {
     expect record_of(game).replay() == game
     game.go_on()
