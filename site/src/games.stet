@@ -1,4 +1,5 @@
 // One game, from the heirloom patches to the third mistake.
+import ./newcomers { has_run_out }
 import ./quilts { Quilt }
 
 pub const heirlooms = 3
@@ -24,6 +25,8 @@ pub type Game {
   // Nobody is asked again after a third mistake.
   claim wrong_guesses(@guesses) <= 3
   claim if @phase == :seeking { wrong_guesses(@guesses) < 3 }
+  // Nobody is stopped sooner while there's a patch to make.
+  claim if @phase == :finished { wrong_guesses(@guesses) == 3 or has_run_out(@quilt.patches) }
 
 // The claims spell out their own numbers and tests, so that a slip in the code can't change them.
 pub spec fn are_rounds(guesses: [Guess]) -> Bool {

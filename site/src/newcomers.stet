@@ -4,13 +4,13 @@ import ./blocks { Block }
 import ./designs { Design, Feature }
 import ./fabrics { Accent, Dye, Print }
 
-// `borrowed` is how many features a newcomer takes from one old favorite. Where `is_all_old`, its
-// other features come from the quilt too, so there's no unfamiliar detail to give it away.
-pub table Generation | borrowed: Int | is_all_old: Bool {
-  first              | 0             | false
-  second             | 2             | false
-  third              | 2             | true
-  fourth             | 3             | true
+// A newcomer takes some features from one old favorite. Where `is_all_old`, its other features come
+// from the quilt too, so there's no unfamiliar detail to give it away.
+pub table Generation | is_all_old: Bool {
+  first              | false
+  second             | false
+  third              | true
+  fourth             | true
 }
 
 // Patches are numbered from 0, in order of birth.
@@ -25,19 +25,54 @@ pub table generation_of(number: Size) -> Generation {
 pub data Patch { design: Design, favorite: Size? = none }
 
 // The patch borrows as much as its generation should, and only from patches that have been seen.
+// This is the README's table, and it calls none of the code that it judges.
 pub spec fn borrows_from(patch: Patch, seen: [Patch]) -> Bool {
-  generation = generation_of(seen.size)
-  takes_after_favorite = match patch.favorite {
-    some(number) =>
-      number < seen.size and patch.design.likeness(seen[number].design) >= generation.borrowed
-    none => generation == :first
-  }
+  design = patch.design
+  number = patch.favorite else return seen.size < 6 and is_all_new(design, seen)
+  if seen.size < 6 or number >= seen.size { return false }
+  borrowed = in_common(design, seen[number].design)
+  if seen.size < 9 { return borrowed >= 2 and has_new_block(design, seen) }
+  if seen.size < 14 { return borrowed >= 2 and is_all_old(design, seen) }
+  borrowed == 3 and is_all_old(design, seen)
+}
 
-  is_all_old = every feature: Feature {
-    any older in seen { patch.design.shares(feature, older.design) }
-  }
+spec fn in_common(a: Design, b: Design) -> Int {
+  Int(a.block == b.block)
+    + Int(a.print == b.print)
+    + Int(a.dye == b.dye)
+    + Int(a.accent == b.accent)
+}
 
-  takes_after_favorite and (is_all_old or not generation.is_all_old)
+spec fn is_all_new(design: Design, seen: [Patch]) -> Bool {
+  every older in seen { in_common(design, older.design) == 0 }
+}
+
+spec fn has_new_block(design: Design, seen: [Patch]) -> Bool {
+  every older in seen { older.design.block != design.block }
+}
+
+spec fn is_all_old(design: Design, seen: [Patch]) -> Bool {
+  seen.any(older => older.design.block == design.block)
+    and seen.any(older => older.design.print == design.print)
+    and seen.any(older => older.design.dye == design.dye)
+    and seen.any(older => older.design.accent == design.accent)
+}
+
+// No near twin is left to make. Whether the third generation can run out is left to the tests.
+pub spec fn has_run_out(seen: [Patch]) -> Bool {
+  if seen.size < 14 { return seen.size >= 9 }
+  every a in seen {
+    every b in seen {
+      is_taken(Design { ..a.design, block: b.design.block }, seen)
+        and is_taken(Design { ..a.design, print: b.design.print }, seen)
+        and is_taken(Design { ..a.design, dye: b.design.dye }, seen)
+        and is_taken(Design { ..a.design, accent: b.design.accent }, seen)
+    }
+  }
+}
+
+spec fn is_taken(design: Design, seen: [Patch]) -> Bool {
+  any older in seen { older.design == design }
 }
 
 // Returns none once every design that the family could make is on the quilt already.
@@ -47,6 +82,7 @@ pub fn invent(seen: [Patch], edit rng: Rng) -> Patch? {
   }
 
   claim if result is some(patch) { borrows_from(patch, seen) }
+  claim if result is none { has_run_out(seen) }
 
   generation = generation_of(seen.size)
   var bases = if generation.is_all_old {
@@ -62,16 +98,47 @@ pub fn invent(seen: [Patch], edit rng: Rng) -> Patch? {
     return Patch { design: try bases.first_where(design => is_new(design, seen)) }
   }
 
-  for favorite in favorites(seen, edit rng) {
-    for loan in loans {
-      for base in bases {
-        design = base.borrowing(loan, seen[favorite].design)
-        if is_new(design, seen) { return Patch { design, favorite } }
-      }
+  ranked = favorites(seen, edit rng)
+  for at, favorite in ranked {
+    invariant every tried in ranked[..at] { is_spent(seen[tried].design, loans, bases, seen) }
+
+    if take_after(seen[favorite].design, loans, bases, seen) is some(design) {
+      return Patch { design, favorite }
+    }
+  }
+
+  prove every a in seen { is_spent(a.design, loans, bases, seen) }
+  prove if generation == :second { is_taken(bases[0].borrowing(loans[0], seen[0].design), seen) }
+  prove if generation == :fourth { has_run_out(seen) } by { no_twin_is_left(loans, bases, seen) }
+  none
+}
+
+// The first new design that one of the loans makes from one of the bases.
+fn take_after(favorite: Design, loans: [List<Feature>], bases: [Design], seen: [Patch]) -> Design? {
+  claim if result is none { is_spent(favorite, loans, bases, seen) }
+
+  for loan in loans {
+    for base in bases {
+      design = base.borrowing(loan, favorite)
+      if is_new(design, seen) { return design }
     }
   }
 
   none
+}
+
+spec fn is_spent(favorite: Design, loans: [List<Feature>], bases: [Design], seen: [Patch]) -> Bool {
+  every loan in loans {
+    every base in bases { is_taken(base.borrowing(loan, favorite), seen) }
+  }
+}
+
+proof fn no_twin_is_left(loans: [List<Feature>], bases: [Design], seen: [Patch]) {
+  require seen.size >= 14
+  require every loan in loans_for(:fourth) { loans.has(loan) }
+  require every b in seen { bases.has(b.design) }
+  require every a in seen { is_spent(a.design, loans, bases, seen) }
+  claim has_run_out(seen)
 }
 
 fn is_new(design: Design, seen: [Patch]) -> Bool { seen.all(patch => patch.design != design) }
@@ -92,8 +159,12 @@ table loans_for(generation: Generation) -> List<List<Feature>> {
 // Every patch's number, in a random order that leans toward the oldest. It leans away from blocks
 // and dyes that have been copied already, or one of them would take over the quilt.
 fn favorites(seen: [Patch], edit rng: Rng) -> List<Size> {
+  claim every number in 0..seen.size { result.has(number) }
+
   var ranked = List<(Int, Size)>()
   for number, patch in seen {
+    invariant ranked.size == number and every i in 0..number { ranked[i].1 == i }
+
     copies = seen.count(other => other.design.block == patch.design.block)
     same_dye = seen.count(other => other.design.dye == patch.design.dye)
     handicap = (seen.size + 2 * number) * (copies * same_dye).pow(2)
@@ -105,6 +176,9 @@ fn favorites(seen: [Patch], edit rng: Rng) -> List<Size> {
 
 // A design whose features have each been used as little as possible.
 fn freshest(seen: [Patch], edit rng: Rng) -> Design {
+  claim if seen.size < 6 { is_all_new(result, seen) }
+  claim if seen.size < 18 { has_new_block(result, seen) }
+
   Design {
     block: least_used(Block.all, seen.map(patch => patch.design.block), edit rng),
     print: least_used(Print.all, seen.map(patch => patch.design.print), edit rng),
@@ -114,7 +188,15 @@ fn freshest(seen: [Patch], edit rng: Rng) -> Design {
 }
 
 fn least_used<T: Equal + Copy>(choices: [T], used: [T], edit rng: Rng) -> T {
+  proved require choices.all_distinct(choice => choice)
+  claim if used.size < choices.size { not used.has(result) }
+
   shuffled = rng.sample(choices, choices.size)
+  prove shuffled.all_distinct(choice => choice)
+  prove if shuffled.all(choice => used.has(choice)) { shuffled.size <= used.size } by {
+    pigeonhole(shuffled, choice => choice, used)
+  }
+
   shuffled.min_by(choice => used.count(other => other == choice))
     else panic("every feature has choices")
 }

@@ -33,6 +33,11 @@ test "the tenth is the first to repeat a block, and from the fifteenth each is a
   for number in 14..20 { expect closest(patches, number) == 3 }
 }
 
+// The proofs leave this case out, and cover the other generations.
+test "the third generation never runs out of designs" {
+  for seed in 0..2000 { expect family(seed, 14).size == 14 }
+}
+
 test "the designs outlast any player" {
   for seed in 0..3 {
     expect Set.of(family(seed, 300).map(patch => patch.design)).size == 300

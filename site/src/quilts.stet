@@ -1,6 +1,6 @@
 // The quilt, and the rules that it always keeps.
 import ./looks { different_designs_look_different, look_different }
-import ./newcomers { Patch, borrows_from, invent }
+import ./newcomers { Patch, borrows_from, has_run_out, invent }
 import ./sewing { are_distinct, chance_for, newcomer_place, resew }
 
 // `patches` is in order of birth. `order` has the number of the patch in each place, as you'd read
@@ -13,6 +13,8 @@ pub type Quilt {
   claim every later in 0..@patches.size {
     every earlier in 0..later { @patches[earlier].design != @patches[later].design }
   }
+  // Every patch was made from the ones before it.
+  claim every number, patch in @patches { borrows_from(patch, @patches[..number]) }
   // Every patch has exactly one place.
   claim @order.size == @patches.size
   claim every number in 0..@patches.size { @order.has(number) }
@@ -28,7 +30,7 @@ pub fn Quilt.grow(edit self) -> Bool {
   spec size = old @patches.size
   spec place = newcomer_place(old @seed, size)
   claim @seed == old @seed
-  claim if not result { identical(self, old self) }
+  claim if not result { identical(self, old self) and has_run_out(@patches) }
 
   // There's exactly one more patch, and the old ones are as they were.
   claim if result {
