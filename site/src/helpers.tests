@@ -19,3 +19,9 @@ pub fn played(seed: Int, touches: [Int]) -> Game {
 pub fn flawless(seed: Int, rounds: Int) -> Game {
   played(seed, List.filled_by(rounds, round => round + 3))
 }
+
+// Each count is within four standard deviations of an even share.
+pub fn is_even(counts: [Int]) -> Bool {
+  share = F64(counts.sum()) / F64(counts.size)
+  counts.all(count => (F64(count) - share).abs() < 4.0 * share.sqrt())
+}

@@ -39,7 +39,8 @@ pub fn Quilt.grow(edit self) -> Bool {
 
   claim if result { borrows_from(@patches[size], old @patches) }
 
-  // The newcomer's place was drawn blind, and the old patches are in a different order around it.
+  // Every place was drawn blind, and the old patches are in a different order around the newcomer.
+  claim if result { @order == resew(old @order, @seed) }
   claim if result { @order[place] == size }
   claim if result and size >= 2 { @order[..place] + @order[place + 1..] != old @order }
 

@@ -1,13 +1,9 @@
+import ./helpers { is_even }
+
 fn order_at(seed: Int, size: Int) -> List<Size> {
   var order = List<Size>()
   for _ in 0..size { order = resew(order, seed) }
   order
-}
-
-// Each count is within four standard deviations of an even share.
-fn is_even(counts: [Int]) -> Bool {
-  share = F64(counts.sum()) / F64(counts.size)
-  counts.all(count => (F64(count) - share).abs() < 4.0 * share.sqrt())
 }
 
 test "the newest patch lands in every place equally often" {
@@ -40,4 +36,16 @@ test "the newest patch is turned each way equally often, once turning has begun"
   }
 
   expect is_even(counts)
+}
+
+test "no two choices share their random numbers" (seed: u32) {
+  var firsts = Set<u64>()
+  for size in 0..50 {
+    for choice in Choice.all {
+      var rng = chance_for(choice, seed, size)
+      firsts.add(rng.next())
+    }
+  }
+
+  expect firsts.size == 50 * 4
 }
