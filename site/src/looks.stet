@@ -2,7 +2,7 @@
 // then keep its patches apart just by comparing their features.
 import ./blocks { Block, Layer }
 import ./designs { Design }
-import ./fabrics { Accent, Dye, Print }
+import ./shades { Color, are_far_apart, different_colors_are_far_apart }
 import ./shapes { Turn }
 
 const spots_across = 6
@@ -11,13 +11,17 @@ const spots = spots_across * spots_across
 // What shows at each spot of a block that's been turned one way.
 data Sample { block: Block, turn: Turn, layers: List<Layer> }
 
+fn Sample.is_of(self, block: Block, turn: Turn) -> Bool { @block == block and @turn == turn }
+
 fn Sample.shows_both_fabrics(self) -> Bool {
   @layers.size == spots and @layers.has(:printed) and @layers.has(:plain)
 }
 
-// No block can be turned to match another. The build checks this as it works out `catalog`.
+// No block or turn is left out, and no block can be turned to match another. The build checks this
+// as it works out `catalog`.
 data Catalog { samples: List<Sample> }
-  where samples.all(a => a.shows_both_fabrics())
+  where Block.all.all(block => Turn.all.all(turn => samples.any(a => a.is_of(block, turn))))
+    and samples.all(a => a.shows_both_fabrics())
     and samples.all(a => samples.all(b => a.block == b.block or a.layers != b.layers))
 
 // Every block at every turn, sampled from the same shapes that the page draws.
@@ -27,14 +31,17 @@ const catalog = Catalog {
   }),
 }
 
-type Cloth = muslin | printed(Dye, Print) | plain(Accent)
-
-spec fn cloth(design: Design, layer: Layer) -> Cloth {
+spec fn color_of(design: Design, layer: Layer) -> Color {
   match layer {
     :muslin => :muslin
-    :printed => :printed(design.dye, design.print)
-    :plain => :plain(design.accent)
+    :printed => :dye(design.dye)
+    :plain => :accent(design.accent)
   }
+}
+
+spec fn show_different_cloth(a: Design, a_layer: Layer, b: Design, b_layer: Layer) -> Bool {
+  are_far_apart(color_of(a, a_layer), color_of(b, b_layer))
+    or (a_layer == :printed and b_layer == :printed and a.print != b.print)
 }
 
 // Whichever way each patch is turned, there's a spot at which they show different cloth.
@@ -43,7 +50,7 @@ pub spec fn look_different(a: Design, b: Design) -> Bool {
     every second in catalog.samples {
       if first.block == a.block and second.block == b.block {
         any spot in 0..spots {
-          cloth(a, first.layers[spot]) != cloth(b, second.layers[spot])
+          show_different_cloth(a, first.layers[spot], b, second.layers[spot])
         }
       }
     }
@@ -51,5 +58,35 @@ pub spec fn look_different(a: Design, b: Design) -> Bool {
 }
 
 pub proof fn different_designs_look_different(a: Design, b: Design) {
-  claim if a != b { look_different(a, b) }
+  claim if a != b { look_different(a, b) } by {
+    prove every first in catalog.samples {
+      every second in catalog.samples {
+        if first.block == a.block and second.block == b.block {
+          any spot in 0..spots {
+            show_different_cloth(a, first.layers[spot], b, second.layers[spot])
+          }
+        }
+      }
+    } by {
+      some_spot_differs(a, first, b, second)
+    }
+  }
+}
+
+proof fn some_spot_differs(a: Design, first: Sample, b: Design, second: Sample) {
+  require a != b and first.shows_both_fabrics() and second.shows_both_fabrics()
+  require a.block == b.block or first.layers != second.layers
+  claim any spot in 0..spots {
+    show_different_cloth(a, first.layers[spot], b, second.layers[spot])
+  }
+
+  prove every spot in 0..spots {
+    color_of(a, first.layers[spot]) == color_of(b, second.layers[spot])
+      or show_different_cloth(a, first.layers[spot], b, second.layers[spot])
+  } by {
+    different_colors_are_far_apart(
+      color_of(a, first.layers[spot]),
+      color_of(b, second.layers[spot]),
+    )
+  }
 }

@@ -1,4 +1,4 @@
-import ./fabrics
+import ./fabrics { Accent, Dye }
 
 test "the catalog has every block at every turn" {
   expect Set.of(catalog.samples.map(sample => (sample.block, sample.turn))).size == 18 * 4
