@@ -2,6 +2,7 @@
 // then keep its patches apart just by comparing their features.
 import ./blocks { Block, Layer }
 import ./designs { Design }
+import ./motifs { are_unlike_prints, different_prints_are_unlike }
 import ./shades { Color, are_far_apart, different_colors_are_far_apart }
 import ./shapes { Turn }
 
@@ -41,7 +42,7 @@ spec fn color_of(design: Design, layer: Layer) -> Color {
 
 spec fn show_different_cloth(a: Design, a_layer: Layer, b: Design, b_layer: Layer) -> Bool {
   are_far_apart(color_of(a, a_layer), color_of(b, b_layer))
-    or (a_layer == :printed and b_layer == :printed and a.print != b.print)
+    or (a_layer == :printed and b_layer == :printed and are_unlike_prints(a.print, b.print))
 }
 
 // Whichever way each patch is turned, there's a spot at which they show different cloth.
@@ -80,6 +81,7 @@ proof fn some_spot_differs(a: Design, first: Sample, b: Design, second: Sample) 
     show_different_cloth(a, first.layers[spot], b, second.layers[spot])
   }
 
+  different_prints_are_unlike(a.print, b.print)
   prove every spot in 0..spots {
     color_of(a, first.layers[spot]) == color_of(b, second.layers[spot])
       or show_different_cloth(a, first.layers[spot], b, second.layers[spot])

@@ -1,6 +1,7 @@
 // Draws one patch. Colors are attributes and not styles, so that a drawing can be saved as a file.
 import ./designs { Design }
 import ./fabrics { Print, muslin }
+import ./motifs { motif }
 import ./shapes { Shape, Turn, side }
 
 // The prints and the shading that every patch refers to. The page draws this once.
@@ -8,7 +9,13 @@ pub view Fabrics() {
   <svg class="fabrics" aria-hidden="true">
     <defs id="fabrics">
       for print in Print.all {
-        <pattern id="print-{print.name}" width="20" height="20" patternUnits="userSpaceOnUse">
+        <pattern
+          id="print-{print.name}"
+          viewBox="0 0 {side} {side}"
+          width="20"
+          height="20"
+          patternUnits="userSpaceOnUse"
+        >
           <Motif print={print}/>
         </pattern>
       }
@@ -28,29 +35,9 @@ pub view Fabrics() {
 
 // One repeat of a print, which goes over the dye.
 view Motif(print: Print) {
-  <g fill={muslin} opacity="0.85">
-    match print {
-      :dots => {
-        <circle cx="5" cy="5" r="2.7"/>
-        <circle cx="15" cy="15" r="2.7"/>
-      }
-      :stripes => <path d="M4 0h2v20h-2zM14 0h2v20h-2z"/>
-      :gingham => {
-        <rect width="10" height="20" opacity="0.3"/>
-        <rect width="20" height="10" opacity="0.3"/>
-      }
-      :daisies => {
-        for petal in 0..5 {
-          <ellipse cx="10" cy="5.8" rx="1.9" ry="2.9" transform="rotate({petal * 72} 10 10)"/>
-        }
-      }
-      :zigzags => <path
-        d="M-5 10L0 5L10 15L20 5L25 10"
-        fill="none"
-        stroke={muslin}
-        stroke-width="2.6"
-      />
-      :rings => <circle cx="10" cy="10" r="6" fill="none" stroke={muslin} stroke-width="1.7"/>
+  <g fill={muslin} fill-rule="evenodd" opacity="0.85">
+    for i, coat in motif(print) key i {
+      <path d={outlines(coat.shapes)} opacity={if coat.is_sheer { 0.3 } else { 1.0 }}/>
     }
   </g>
 }

@@ -1,6 +1,8 @@
 import json
 import test_tabs { css, open_tab }
+import ./fabrics { Print }
 import ./helpers { played }
+import ./motifs { motif }
 import ./records { record_of }
 
 test "each place shows its own patch's pieces, fabrics and turn" with test_tabs {
@@ -24,5 +26,17 @@ test "each place shows its own patch's pieces, fabrics and turn" with test_tabs 
       == design.block.piecing().plain.map(piece => piece.outline()).join("")
     expect tab.attribute(css("{drawn} .piecing"), "transform")
       == "rotate({sewing.turns(7, 17)[place].degrees} 60 60)"
+  }
+}
+
+test "each print is drawn from the shapes that the proof compared" with test_tabs {
+  tab = open_tab("/")
+  for print in Print.all {
+    expect "{print.fill}" == "url(#print-{print.name})"
+    expect tab.count(css("#print-{print.name} g > *")) == motif(print).size
+    for i, coat in motif(print) {
+      expect tab.attribute(css("#print-{print.name} path:nth-child({i + 1})"), "d")
+        == coat.shapes.map(shape => shape.outline()).join("")
+    }
   }
 }
