@@ -1,20 +1,11 @@
 // The quilt during play.
 import ./games { Game }
 import ./layouts { Layout }
+import ./marks { mark_of }
 import ./preferences
 import ./quilt_art { QuiltArt }
 import ./session
 import ./wall { Spot, Wall }
-
-type Mark = heirloom | newest | mistaken
-
-// No patch is marked while the player is looking for the newest.
-fn mark_of(game: Game, number: Size) -> Mark? {
-  if game.phase == :opening { return :heirloom }
-  if game.phase != :answered { return none }
-  guess = try game.guesses.last()
-  if number == guess.newest { :newest } else if number == guess.touched { :mistaken } else { none }
-}
 
 pub view Board(game: Game) {
   live layout = Layout(game.quilt.size())
