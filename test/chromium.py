@@ -1,0 +1,133 @@
+"""Opens the built site in Chromium, for the scripts beside this file.
+
+They look at what a page test can't: all of the markup, the animations and the pixels.
+"""
+import contextlib
+import fcntl
+import functools
+import http.server
+import json
+import os
+import shutil
+import subprocess
+import tempfile
+import threading
+import time
+
+
+class QuietHandler(http.server.SimpleHTTPRequestHandler):
+    def log_message(self, *_):
+        pass
+
+
+class Tab:
+    """Speaks Chromium's DevTools protocol over a pair of pipes."""
+
+    def __init__(self, commands, replies, address):
+        self.commands, self.replies, self.address = commands, replies, address
+        self.unread, self.sent, self.session = b"", 0, {}
+        target = self.call("Target.createTarget", url="about:blank")
+        self.session = self.call("Target.attachToTarget", flatten=True, **target)
+        self.call("Page.enable")
+        self.call("Emulation.setFocusEmulationEnabled", enabled=True)
+        self.call(
+            "Emulation.setDeviceMetricsOverride",
+            width=1600, height=1600, deviceScaleFactor=1, mobile=False,
+        )
+        self.load()
+
+    def receive(self, is_wanted):
+        while True:
+            while b"\0" not in self.unread:
+                more = self.replies.read(1 << 20)
+                assert more, "Chromium has stopped"
+                self.unread += more
+            text, self.unread = self.unread.split(b"\0", 1)
+            message = json.loads(text)
+            if is_wanted(message):
+                return message
+
+    def send(self, method, **params):
+        self.sent += 1
+        command = {"id": self.sent, "method": method, "params": params, **self.session}
+        self.commands.write(json.dumps(command).encode() + b"\0")
+        self.commands.flush()
+
+    def call(self, method, **params):
+        self.send(method, **params)
+        reply = self.receive(lambda message: message.get("id") == self.sent)
+        assert "result" in reply, reply
+        return reply["result"]
+
+    def run(self, function, *args):
+        """Calls a JavaScript function in the page, and returns its result."""
+        reply = self.call(
+            "Runtime.evaluate",
+            expression=f"({function})(...{json.dumps(args)})", awaitPromise=True, returnByValue=True,
+        )
+        assert "exceptionDetails" not in reply, reply["exceptionDetails"]
+        return reply["result"].get("value")
+
+    def wait_until(self, condition):
+        deadline = time.monotonic() + 60
+        while not self.run(f"() => Boolean({condition})"):
+            assert time.monotonic() < deadline, f"this never came true: {condition}"
+            time.sleep(0.03)
+
+    def load(self):
+        self.send("Page.navigate", url=self.address)
+        self.receive(lambda message: message.get("method") == "Page.loadEventFired")
+        self.wait_until("document.querySelector('.spot')")
+
+    def load_saved(self, slots):
+        for key, value in slots.items():
+            self.run("(key, text) => localStorage.setItem(key, text)", key, json.dumps(value))
+        self.load()
+
+    def labels(self):
+        """The description of the patch in each place."""
+        return self.run("() => [...document.querySelectorAll('.spot')].map(it => it.ariaLabel)")
+
+
+def flawless(seed, rounds, has_gone_on):
+    """A saved game that has had no mistakes."""
+    return {"seed": seed, "touches": list(range(3, 3 + rounds)), "has_gone_on": has_gone_on}
+
+
+def find_chromium():
+    names = [os.environ.get("CHROME_PATH"), os.environ.get("CHROME")]
+    for name in names + ["chromium", "chromium-browser", "google-chrome", "chrome-headless-shell"]:
+        if name and shutil.which(name):
+            return shutil.which(name)
+    raise SystemExit("This needs Chromium, on PATH or at CHROME_PATH.")
+
+
+@contextlib.contextmanager
+def open_tab():
+    (their_commands, commands), (replies, their_replies) = os.pipe(), os.pipe()
+
+    # Chromium reads commands from descriptor 3, and replies on 4.
+    def connect():
+        ends = [fcntl.fcntl(end, fcntl.F_DUPFD, 5) for end in (their_commands, their_replies)]
+        os.dup2(ends[0], 3)
+        os.dup2(ends[1], 4)
+
+    with tempfile.TemporaryDirectory(ignore_cleanup_errors=True) as profile:
+        flags = ["--headless", "--remote-debugging-pipe", "--disable-background-networking"]
+        if os.geteuid() == 0:
+            flags.append("--no-sandbox")  # Root can't have one.
+        browser = subprocess.Popen(
+            [find_chromium(), *flags, f"--user-data-dir={profile}"],
+            preexec_fn=connect, close_fds=False, stdout=subprocess.DEVNULL, stderr=subprocess.DEVNULL,
+        )
+        os.close(their_commands)
+        os.close(their_replies)
+        handler = functools.partial(QuietHandler, directory=os.environ["SITE"])
+        server = http.server.ThreadingHTTPServer(("127.0.0.1", 0), handler)
+        threading.Thread(target=server.serve_forever, daemon=True).start()
+        try:
+            address = f"http://127.0.0.1:{server.server_port}/"
+            yield Tab(open(commands, "wb"), open(replies, "rb", buffering=0), address)
+        finally:
+            browser.terminate()
+            browser.wait()
