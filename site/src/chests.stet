@@ -27,12 +27,18 @@ pub fn Chest.tidy(edit self) {
 
 // When the chest is full, its smallest quilt makes room.
 pub fn Chest.keep(edit self, quilt: Record) {
-  claim @quilts.any(kept => kept.seed == quilt.seed)
-  claim if old @quilts.size < capacity {
-    every before in old @quilts { @quilts.has(before) }
-  }
+  spec before = old @quilts
+  spec is_there = before.any(kept => kept.seed == quilt.seed)
+  claim if is_there { @quilts == before } else { @quilts.first() == quilt }
+  claim if not is_there and before.size < 12 { @quilts[1..] == before }
 
-  claim @quilts.size <= max(capacity, old @quilts.size)
+  // Just one quilt is given up, and none that's kept is smaller.
+  claim if not is_there and before.size >= 12 {
+    any gone in 0..before.size {
+      @quilts[1..] == before[..gone] + before[gone + 1..]
+        and before.all(other => before[gone].touches.size <= other.touches.size)
+    }
+  }
 
   // Two tabs can finish the same game.
   if @quilts.any(kept => kept.seed == quilt.seed) { return }

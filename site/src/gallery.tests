@@ -1,6 +1,6 @@
-import test_tabs { css, open_tab }
+import test_tabs { css, open_tab, wait }
 import ./music_box { Speaker }
-import ./player { Silence, finish, next_birth, tally, touch }
+import ./player { Silence, finish, next_birth, play, tally, touch }
 
 with test_tabs, Speaker = Silence {}
 
@@ -66,4 +66,17 @@ test "a patch that's chosen on one keepsake isn't looked for on a smaller one of
   tab.click("{Family(1).name(7)}’s patch")
   tab.store(:local, "game", small)
   expect tab.count(css(".tag")) == 6 and tab.is_visible("Touch any patch for its story.")
+}
+
+test "two tabs that finish a game at the same moment put it in the chest once" {
+  first = open_tab("/")
+  _ = play(first, [0, 0, 0])
+  second = open_tab("/")
+  first.click("See the keepsake")
+  second.click("See the keepsake")
+  wait(2s)
+  for tab in [first, second] {
+    tab.click("Cedar chest")
+    expect tab.texts(css("dialog small")) == ["6 patches"]
+  }
 }

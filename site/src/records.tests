@@ -1,4 +1,6 @@
+import ./families { Family }
 import ./helpers { flawless, played }
+import ./sewing
 
 test "a game comes back just as it was, at every step" (
   seed: u32,
@@ -26,4 +28,12 @@ test "a seed still makes the quilt that it always has" {
   quilt = played(2027, List.filled_by(14, round => round + 3)).quilt
   expect quilt.patches[16].design.description() == "Sawtooth Star in indigo zigzags with lilac"
   expect quilt.order == [5, 1, 2, 15, 6, 4, 10, 0, 7, 16, 8, 11, 9, 14, 13, 12, 3]
+}
+
+test "a seed still makes the family, the turns and the borrowings that it always has" {
+  (quilt, family) = (flawless(2027, 14).quilt, Family(2027))
+  expect (family.surname, family.name(0), family.name(16), family.year(16))
+    == ("Marlowe", "Amos", "Hana", 1966)
+  expect sewing.turns(2027, 17).map(turn => "{Int(turn)}").join("") == "32313122201020112"
+  expect quilt.patches.filter_map(patch => patch.favorite) == [0, 4, 3, 2, 5, 1, 0, 3, 2, 5, 6]
 }
