@@ -2,7 +2,7 @@
 // then keep its patches apart just by comparing their features.
 import ./blocks { Block, Layer }
 import ./designs { Design }
-import ./motifs { are_unlike_prints, different_prints_are_unlike }
+import ./motifs { are_unlike_prints }
 import ./shades { Color, are_far_apart, different_colors_are_far_apart }
 import ./shapes { Turn }
 
@@ -81,7 +81,6 @@ proof fn some_spot_differs(a: Design, first: Sample, b: Design, second: Sample) 
     show_different_cloth(a, first.layers[spot], b, second.layers[spot])
   }
 
-  different_prints_are_unlike(a.print, b.print)
   prove every spot in 0..spots {
     color_of(a, first.layers[spot]) == color_of(b, second.layers[spot])
       or show_different_cloth(a, first.layers[spot], b, second.layers[spot])

@@ -95,7 +95,3 @@ const unlike_prints = Pairs {
 pub spec fn are_unlike_prints(a: Print, b: Print) -> Bool {
   unlike_prints.pairs.has((a, b)) or unlike_prints.pairs.has((b, a))
 }
-
-pub proof fn different_prints_are_unlike(a: Print, b: Print) {
-  claim if a != b { are_unlike_prints(a, b) }
-}

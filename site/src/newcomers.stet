@@ -192,7 +192,6 @@ fn least_used<T: Equal + Copy>(choices: [T], used: [T], edit rng: Rng) -> T {
   claim if used.size < choices.size { not used.has(result) }
 
   shuffled = rng.sample(choices, choices.size)
-  prove shuffled.all_distinct(choice => choice)
   prove if shuffled.all(choice => used.has(choice)) { shuffled.size <= used.size } by {
     pigeonhole(shuffled, choice => choice, used)
   }
