@@ -1,17 +1,13 @@
-import json
 import test_tabs { BrowserTab, css, open_tab, wait }
 import ./helpers { flawless }
 import ./music_box { Speaker }
-import ./player { Silence, next_birth, patches, play }
-import ./records { record_of }
+import ./player { Silence, next_birth, open_game, patches, play }
 
 with test_tabs, Speaker = Silence {}
 
 // Opens a game with no mistakes, and goes on to the round that has this many patches.
 fn open_round(seed: Int, size: Int) -> BrowserTab {
-  tab = open_tab("/", browser: "seed {seed}")
-  tab.store(:local, "game", json.encode(record_of(flawless(seed, size - 4))))
-  tab.reload()
+  tab = open_game(flawless(seed, size - 4))
   _ = next_birth(tab)
   tab
 }

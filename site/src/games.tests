@@ -58,7 +58,7 @@ fn survey() -> Map<Int, List<Round>> {
   var rng = random.new(1), rounds = Map<Int, List<Round>>()
   for _ in 0..2000 {
     var game = Game(rng.below(1_000_000_000))
-    for size in 4..=17 {
+    for size in 4..=30 {
       before = game
       game.go_on()
       favorite = game.quilt.patches[size - 1].favorite else 0
@@ -106,6 +106,7 @@ fn skipping(place: Int, other: Int) -> Int {
 }
 
 test "in real games, no position or turn helps to find the newest patch" {
+  set_time_limit(120s)
   for size, rounds in survey() {
     expect is_even(tallied(rounds, size, it => it.newest))
     expect tells_nothing(rounds, size, it => it.newest_before)

@@ -20,6 +20,18 @@ pub fn flawless(seed: Int, rounds: Int) -> Game {
   played(seed, List.filled_by(rounds, round => round + 3))
 }
 
+// A finished game of 17 patches. The last three newcomers were each passed over for their favorite.
+pub fn fooled_by_twins(seed: Int) -> Game {
+  var game = flawless(seed, 11)
+  for number in 14..17 {
+    game.go_on()
+    game.touch(place_of(game, game.quilt.patches[number].favorite else panic("no favorite")))
+  }
+
+  game.go_on()
+  game
+}
+
 // Each count is within four standard deviations of an even share.
 pub fn is_even(counts: [Int]) -> Bool {
   share = F64(counts.sum()) / F64(counts.size)

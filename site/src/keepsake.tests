@@ -1,6 +1,7 @@
 import test_tabs { css, open_tab }
+import ./helpers { fooled_by_twins }
 import ./music_box { Speaker }
-import ./player { Silence, finish, patches, sample_game, tally }
+import ./player { Silence, finish, open_game, patches, sample_game, tally }
 
 with test_tabs, Speaker = Silence {}
 
@@ -56,4 +57,22 @@ test "a new quilt starts afresh, with other patches" {
   tab.click("Begin a new quilt")
   expect tally(tab) == ["3", "0", "0 of 3"]
     and patches(tab).sorted() != babies.patches[..3].sorted()
+}
+
+test "the keepsake says how each twin differs from the patch that it was confused with" {
+  tab = open_game(fooled_by_twins(2027))
+  expect tab.texts(css(".mix-up figcaption b")) == ["Rufus", "Leo", "Silas", "Nina", "Nell", "Hana"]
+  expect tab.texts(css(".mix-up > p")) == [
+    "They differ only in their print.",
+    "They differ only in their piecing.",
+    "They differ only in their accent.",
+  ]
+
+  tab.click("Nina’s patch")
+  expect tab.texts(css(".portrait p")) == [
+    "Moonrise in red daisies with yellow. It borrows its print, main color and accent from Silas’s.",
+  ]
+  expect tab.texts(css(".history")) == ["Familiar for 1 round. Passed over for Silas’s."]
+  tab.click("Silas’s patch")
+  expect tab.texts(css(".history")) == ["Familiar for 9 rounds. Taken for Nina’s."]
 }

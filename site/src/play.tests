@@ -1,6 +1,7 @@
 import test_tabs { css, open_tab, wait }
+import ./helpers { flawless }
 import ./music_box { Speaker }
-import ./player { Silence, headline, next_birth, patches, tally, touch }
+import ./player { Silence, headline, next_birth, open_game, patches, tally, touch }
 
 with test_tabs, Speaker = Silence {}
 
@@ -84,4 +85,20 @@ test "holding Enter down doesn't skip the answer" {
   tab.key_up("enter")
   wait(2s)
   expect tally(tab) == ["4", "1", "0 of 3"]
+}
+
+test "the hint is that of the newcomer's generation, at both ends of each" {
+  (size, generation, hint) = each(
+    (6, "first", "Everything about it is new."),
+    (7, "second", "It’s a new piecing"),
+    (9, "second", "It’s a new piecing"),
+    (10, "third", "you’ve seen every part of it"),
+    (14, "third", "you’ve seen every part of it"),
+    (15, "fourth", "in just one way"),
+  )
+  tab = open_game(flawless(1, size - 4))
+  _ = next_birth(tab)
+  expect tab.count(css(".spot")) == size
+  expect tab.has_text(css(".eyebrow"), "{generation} generation")
+  expect tab.has_text(css(".story .hint"), hint)
 }

@@ -1,11 +1,22 @@
 // Plays the page as a person would, by remembering what was on it.
-import test_tabs { BrowserTab, css, wait }
+import json
+import test_tabs { BrowserTab, css, open_tab, wait }
+import ./games { Game }
 import ./music_box { Note, Speaker }
+import ./records { record_of }
 
 pub data Silence {}
 
 pub Silence is Speaker {
   fn play(self, _phrase: [Note]) {}
+}
+
+// Opens the page in a browser of its own, where this game was saved.
+pub fn open_game(game: Game) -> BrowserTab {
+  tab = open_tab("/", browser: "seed {game.quilt.seed}")
+  tab.store(:local, "game", json.encode(record_of(game)))
+  tab.reload()
+  tab
 }
 
 // The description of the patch in each place.

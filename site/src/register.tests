@@ -1,6 +1,7 @@
 import test_tabs { css, open_tab, wait }
+import ./helpers { fooled_by_twins }
 import ./music_box { Speaker }
-import ./player { Silence, finish, next_birth, patches, sample_game, touch }
+import ./player { Silence, finish, next_birth, open_game, patches, sample_game, touch }
 
 with test_tabs, Speaker = Silence {}
 
@@ -51,4 +52,21 @@ test "the keepsake's years are the ones that were shown at each birth" {
     "Thread 2 · {years[1]}",
     "Thread 3 · {years[2]}",
   ]
+}
+
+test "each row has its own patch's picture and lifeline" {
+  game = fooled_by_twins(2027)
+  tab = open_game(game)
+  for number, patch in game.quilt.patches {
+    (row, design) = ("tbody tr:nth-child({number + 1})", patch.design)
+    expect tab.name_of(css("{row} .swatch")) == design.description()
+    expect tab.attribute(css("{row} .dye"), "fill") == "{design.dye.color}"
+    expect tab.attribute(css("{row} .print"), "fill") == "url(#print-{design.print.name})"
+    expect tab.attribute(css("{row} .accent"), "fill") == "{design.accent.color}"
+    expect tab.attribute(css("{row} .dye"), "d")
+      == design.block.piecing().printed.map(piece => piece.outline()).join("")
+    for round, stitch in lifeline(game.guesses, number) {
+      expect tab.count(css("{row} .stitch-{stitch.name}:nth-child({round + 1})")) == 1
+    }
+  }
 }

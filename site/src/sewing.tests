@@ -49,3 +49,18 @@ test "no two choices share their random numbers" (seed: u32) {
 
   expect firsts.size == 50 * 4
 }
+
+// In a fair shuffle, about one patch keeps its place and about one keeps the neighbor on its right.
+test "even a very large quilt is thoroughly resewn" {
+  for seed in 0..20 {
+    var order = order_at(seed, 20)
+    for size in 20..150 {
+      resewn = resew(order, seed)
+      moved_to = order.map(number => resewn.find(number) else panic("lost"))
+      places = List.filled_by(size, place => place)
+      expect places.count(place => moved_to[place] == place) < 9
+      expect places[1..].count(place => moved_to[place] == moved_to[place - 1] + 1) < 9
+      order = resewn
+    }
+  }
+}
