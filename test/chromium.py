@@ -63,7 +63,8 @@ class Tab:
         """Calls a JavaScript function in the page, and returns its result."""
         reply = self.call(
             "Runtime.evaluate",
-            expression=f"({function})(...{json.dumps(args)})", awaitPromise=True, returnByValue=True,
+            expression=f"({function})(...{json.dumps(args)})",
+            awaitPromise=True, returnByValue=True,
         )
         assert "exceptionDetails" not in reply, reply["exceptionDetails"]
         return reply["result"].get("value")
@@ -118,7 +119,8 @@ def open_tab():
             flags.append("--no-sandbox")  # Root can't have one.
         browser = subprocess.Popen(
             [find_chromium(), *flags, f"--user-data-dir={profile}"],
-            preexec_fn=connect, close_fds=False, stdout=subprocess.DEVNULL, stderr=subprocess.DEVNULL,
+            preexec_fn=connect, close_fds=False,
+            stdout=subprocess.DEVNULL, stderr=subprocess.DEVNULL,
         )
         os.close(their_commands)
         os.close(their_replies)

@@ -18,7 +18,8 @@ LEAST_FOR_ANOTHER = 4
 
 # Hangs the quilt so that each patch is just 120 pixels across, and returns their corners.
 PIN_UP = """() => {
-  const quilt = document.querySelector("#quilt"), { width } = quilt.querySelector("svg").viewBox.baseVal
+  const quilt = document.querySelector("#quilt")
+  const { width } = quilt.querySelector("svg").viewBox.baseVal
   for (const it of document.getAnimations()) it.finish()
   quilt.style.cssText = `position: fixed; left: 0; top: 0; z-index: 9; width: ${width}px`
   return [...quilt.querySelectorAll(".spot")].map(it => it.getBoundingClientRect())
@@ -30,7 +31,8 @@ PIN_UP = """() => {
 # shading don't turn with a patch, so a channel has to be off by more than they could make it.
 COMPARE = """async (photos, enough) => {
   const [firsts, seconds] = await Promise.all(photos.map(async ({ png, corners }) => {
-    const picture = await createImageBitmap(new Blob([Uint8Array.from(atob(png), c => c.charCodeAt())]))
+    const bytes = Uint8Array.from(atob(png), it => it.charCodeAt())
+    const picture = await createImageBitmap(new Blob([bytes]))
     const pen = new OffscreenCanvas(120, 120).getContext("2d", { willReadFrequently: true })
     return corners.map(([x, y]) => [0, 90, 180, 270].map(degrees => {
       pen.setTransform(new DOMMatrix().translate(60, 60).rotate(degrees))
@@ -72,7 +74,8 @@ with open_tab() as tab:
         before, after = photograph(tab, seed, SIZE - 1), photograph(tab, seed, SIZE)
         assert set(before["labels"]) < set(after["labels"])
         percents = tab.run(COMPARE, [before, after], LEAST_FOR_ANOTHER)
-        for (i, a), (j, b) in itertools.product(enumerate(before["labels"]), enumerate(after["labels"])):
+        pairs = itertools.product(enumerate(before["labels"]), enumerate(after["labels"]))
+        for (i, a), (j, b) in pairs:
             if a == b:
                 assert percents[i][j] <= MOST_FOR_THE_SAME, f"{a} changed by {percents[i][j]:.1f}%"
                 continue
