@@ -74,6 +74,15 @@ fn follow_other_tab() {
   if @saved.value?.replay() is some(theirs) { switch_to(theirs) }
 }
 
+// A browser may freeze a hidden tab, which then misses what the others save.
+task catch_up {
+  loop {
+    await Window.wait_for(["visibilitychange"])
+    @saved.read_again()
+    @saved_chest.read_again()
+  }
+}
+
 fn switch_to(take other: Game) {
   go_on.stop()
   @is_gathering = false

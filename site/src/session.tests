@@ -62,3 +62,23 @@ test "starting over in the middle of resewing leaves time to see the new heirloo
   wait(2s)
   expect tally(tab) == ["3", "0", "0 of 3"] and tab.count(css(".gathering")) == 0
 }
+
+test "a tab that slept through a mistake catches up, and can't take it back" {
+  tab = open_tab("/")
+  tab.store(:local, "game", `{"seed":1,"has_gone_on":true}`)
+  expect tally(tab) == ["4", "0", "0 of 3"]
+  tab.hide()
+  tab.store(:local, "game", `{"seed":1,"touches":[0]}`, is_heard: false)
+  tab.show()
+  expect tally(tab) == ["4", "0", "1 of 3"]
+}
+
+test "coming back to a tab doesn't undo the moves that couldn't be saved" {
+  tab = open_tab("/")
+  _ = play(tab, [3])
+  tab.set_storage_full(true)
+  player.touch(tab, next_birth(tab))
+  tab.hide()
+  tab.show()
+  expect tally(tab) == ["5", "2", "0 of 3"]
+}
