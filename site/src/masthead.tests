@@ -1,6 +1,7 @@
 import test_tabs { css, open_tab }
+import ./helpers { played }
 import ./music_box { Speaker }
-import ./player { Silence, next_birth, patches }
+import ./player { Silence, next_birth, open_game, patches, touch }
 
 with test_tabs, Speaker = Silence {}
 
@@ -23,4 +24,13 @@ test "color names go on every patch alike" {
       tab.texts(css(".color-names"))[place].cut_text(", ") else panic("one color")
     expect patch.contains(" in {dye} ") and patch.ends_with(" with {accent}")
   }
+}
+
+test "a quilt can be unpicked until its third mistake, and not after" {
+  tab = open_game(played(1, [0, 0]))
+  heirloom = patches(tab)[0]
+  _ = next_birth(tab)
+  expect tab.is_visible("Start over")
+  touch(tab, heirloom)
+  expect tab.is_visible("See the keepsake") and not tab.is_visible("Start over")
 }
