@@ -73,3 +73,11 @@ pub fn finish(tab: BrowserTab, touches: [Int]) -> Babies {
 
 // The newest patches are 3 to 9. Patch 1 is taken for 5 and for 9, and patch 4 for 7.
 pub const sample_game = [3, 4, 1, 6, 4, 8, 1]
+
+// The size of each quilt in the chest, with the latest first.
+pub fn chest_sizes(tab: BrowserTab) -> List<Text> {
+  tab.click("Cedar chest")
+  sizes = tab.texts(css("dialog small"))
+  tab.click("Close")
+  sizes
+}

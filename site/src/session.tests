@@ -1,6 +1,9 @@
-import test_tabs { css, open_tab, wait }
+import test_tabs { BrowserTab, css, open_tab, wait }
+import ./helpers { played }
 import ./music_box { Speaker }
-import ./player { Silence, finish, headline, next_birth, patches, play, tally }
+import ./player {
+  Silence, chest_sizes, finish, headline, next_birth, open_game, patches, play, tally,
+}
 
 with test_tabs, Speaker = Silence {}
 
@@ -81,4 +84,34 @@ test "coming back to a tab doesn't undo the moves that couldn't be saved" {
   tab.hide()
   tab.show()
   expect tally(tab) == ["5", "2", "0 of 3"]
+}
+
+// Presses one of the buttons that are within reach, apart from the patches and the download.
+fn press_any(tab: BrowserTab, choice: Int) {
+  buttons = if tab.count(css("dialog[open]")) > 0 {
+    "dialog[open] button"
+  } else {
+    "header button:not([aria-pressed]), button.primary"
+  }
+
+  labels = tab.texts(css(buttons))
+  tab.click(css(buttons, text: labels[choice % labels.size]))
+}
+
+type Gap = nothing | pause | reload
+
+test "whatever is pressed after the third mistake, the quilt becomes a keepsake" {
+  set_time_limit(120s)
+  gap = each(Gap.nothing, Gap.pause, Gap.reload)
+  tab = open_game(played(1, [3, 0, 0, 0]))
+  for choice in [each(0..3), each(0..3), each(0..3)] {
+    press_any(tab, choice)
+    if gap == :pause { wait(2s) }
+    if gap == :reload { tab.reload() }
+  }
+
+  tab.reload()
+  if tab.is_visible("See the keepsake") { tab.click("See the keepsake") }
+  wait(2s)
+  expect chest_sizes(tab) == ["7 patches"]
 }
