@@ -10,7 +10,7 @@ pub view Masthead() {
 
   <header>
     <h1>"The Newest Patch"</h1>
-    if session.taken_out is none and session.game.phase is :seeking | :answered {
+    if session.taken_out is none and session.can_unpick {
       <Tool label="Start over" on.click={ask_to_start_over()}><Icon name={icons.scissors}/></Tool>
     }
     <Tool label="Cedar chest" on.click={@is_chest_open = true}><Icon name={icons.archive}/></Tool>

@@ -5,7 +5,7 @@ import ./preferences
 import ./records { Record, record_of }
 import ./chests { Chest }
 import ./families { Family }
-import ./games { Game }
+import ./games { Game, mistakes_allowed }
 
 const gathering_time = 450ms
 const spreading_time = 600ms
@@ -16,6 +16,9 @@ live saved_chest = storage.slot("chest", Chest {})
 pub var game = @saved.value?.replay() else new_game()
 pub live family = Family(@game.quilt.seed)
 pub live chest = @saved_chest.value
+
+// After its third mistake a quilt is on its way to the chest, and can't be thrown away.
+pub live can_unpick = @game.phase is :seeking | :answered and @game.mistakes() < mistakes_allowed
 
 // An earlier keepsake, which is shown in place of the game until it's put away.
 pub var taken_out: Game? = none
