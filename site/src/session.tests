@@ -115,3 +115,25 @@ test "whatever is pressed after the third mistake, the quilt becomes a keepsake"
   wait(2s)
   expect chest_sizes(tab) == ["7 patches"]
 }
+
+test "a yes to unpicking one quilt doesn't throw away the next, which another tab has begun" {
+  first = open_tab("/")
+  _ = play(first, [0])
+  first.click("Start over")
+  second = open_tab("/")
+  second.click("Start over")
+  second.click("Unpick it")
+  _ = play(second, [3, 4, 5])
+  first.click("Unpick it")
+  expect tally(second) == ["6", "3", "0 of 3"]
+}
+
+test "a tab that's frozen while it's resewing doesn't take back another tab's mistake" {
+  tab = open_game(played(1, []))
+  tab.click("Welcome the next baby")
+  tab.hide()
+  tab.store(:local, "game", `{"seed":1,"touches":[0]}`, is_heard: false)
+  wait(2s)
+  tab.show()
+  expect tally(tab) == ["4", "0", "1 of 3"]
+}
