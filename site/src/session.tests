@@ -1,3 +1,4 @@
+import json
 import test_tabs { BrowserTab, css, open_tab, wait }
 import ./helpers { played }
 import ./music_box { Speaker }
@@ -136,4 +137,23 @@ test "a tab that's frozen while it's resewing doesn't take back another tab's mi
   wait(2s)
   tab.show()
   expect tally(tab) == ["4", "0", "1 of 3"]
+}
+
+test "a move that has waited never saves over a newer game" {
+  set_time_limit(120s)
+  newer = each(
+    Record { seed: 2, touches: [3, 4] },
+    Record { seed: 1, touches: [0, 0, 0] },
+    Record { seed: 1, touches: [0, 0, 0], has_gone_on: true },
+  )
+  tab = open_game(played(1, [0, 0]))
+  tab.click(each("Welcome the next baby", "Start over"))
+  wait(each(0ms, 300ms, 700ms))
+  tab.hide()
+  tab.store(:local, "game", json.encode(newer), is_heard: each(true, false))
+  wait(each(0s, 2s))
+  tab.show()
+  if tab.is_visible("Unpick it") { tab.click("Unpick it") }
+  wait(2s)
+  expect tab.stored(:local, "game") == json.encode(newer)
 }
