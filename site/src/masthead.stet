@@ -37,6 +37,7 @@ view Tool(label: Str, children: view(), ...button) {
 action ask_to_start_over() {
   skip if running
 
+  seed = session.game.quilt.seed
   is_sure = await dialog.confirm(
     "Unpick this quilt?",
     detail: "It won’t become a keepsake, and you’ll begin again with a new family.",
@@ -44,5 +45,5 @@ action ask_to_start_over() {
     decline: "Keep sewing",
   )
 
-  if is_sure { session.start_over() }
+  if is_sure { session.unpick(seed) }
 }

@@ -42,10 +42,11 @@ pub action go_on() {
 
   @is_gathering = true
   await sleep(gathering_time)
+  @is_gathering = false
+  if has_been_overtaken() { return }
   @game.go_on()
   save()
   if @game.phase == :finished { keep_in_chest() }
-  @is_gathering = false
   Window.focus("quilt")
   await sleep(spreading_time)
 }
@@ -54,6 +55,11 @@ pub fn start_over() {
   switch_to(new_game())
   @taken_out = none
   save()
+}
+
+// Another tab may have finished this quilt, or begun another, while the player was being asked.
+pub fn unpick(seed: Int) {
+  if @can_unpick and @game.quilt.seed == seed { start_over() }
 }
 
 pub fn show(take keepsake: Game) {
@@ -84,6 +90,13 @@ task catch_up {
     @saved.read_again()
     @saved_chest.read_again()
   }
+}
+
+// A frozen tab's timers can run again before it's shown, and so before it has caught up.
+fn has_been_overtaken() -> Bool {
+  before = @saved.value
+  @saved.read_again()
+  @saved.value != before
 }
 
 fn switch_to(take other: Game) {

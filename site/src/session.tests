@@ -81,10 +81,10 @@ test "coming back to a tab doesn't undo the moves that couldn't be saved" {
   tab = open_tab("/")
   _ = play(tab, [3])
   tab.set_storage_full(true)
-  player.touch(tab, next_birth(tab))
+  for _ in 0..2 { player.touch(tab, next_birth(tab)) }
   tab.hide()
   tab.show()
-  expect tally(tab) == ["5", "2", "0 of 3"]
+  expect tally(tab) == ["6", "3", "0 of 3"]
 }
 
 // Presses one of the buttons that are within reach, apart from the patches and the download.
@@ -156,4 +156,14 @@ test "a move that has waited never saves over a newer game" {
   if tab.is_visible("Unpick it") { tab.click("Unpick it") }
   wait(2s)
   expect tab.stored(:local, "game") == json.encode(newer)
+}
+
+test "a tab whose save is erased while it's resewing still shows its quilt, and can go on" {
+  tab = open_game(played(1, [3]))
+  tab.click("Welcome the next baby")
+  tab.store(:local, "game", none, is_heard: false)
+  wait(2s)
+  expect tab.count(css(".gathering")) == 0
+  _ = next_birth(tab)
+  expect tally(tab) == ["5", "1", "0 of 3"]
 }
