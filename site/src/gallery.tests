@@ -1,6 +1,7 @@
 import test_tabs { css, open_tab, wait }
+import ./helpers { played }
 import ./music_box { Speaker }
-import ./player { Silence, finish, next_birth, play, tally, touch }
+import ./player { Silence, chest_sizes, finish, next_birth, open_game, play, tally, touch }
 
 with test_tabs, Speaker = Silence {}
 
@@ -79,4 +80,25 @@ test "two tabs that finish a game at the same moment put it in the chest once" {
     tab.click("Cedar chest")
     expect tab.texts(css("dialog small")) == ["6 patches"]
   }
+}
+
+test "a keepsake that couldn't be saved at first is saved once there's room" {
+  tab = open_game(played(1, [0, 0, 0]))
+  tab.set_storage_full(true)
+  tab.click("See the keepsake")
+  wait(2s)
+  tab.set_storage_full(false)
+  tab.click("Begin a new quilt")
+  tab.reload()
+  expect chest_sizes(tab) == ["6 patches"]
+}
+
+// Finishing a game makes its record shorter, so that can be saved when the chest has no room to
+// grow.
+test "a finished game that never reached the chest goes in before the next begins" {
+  tab = open_tab("/")
+  tab.store(:local, "game", `{"seed":1,"touches":[0,0,0],"has_gone_on":true}`)
+  tab.reload()
+  tab.click("Begin a new quilt")
+  expect chest_sizes(tab) == ["6 patches"]
 }
