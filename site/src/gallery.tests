@@ -1,7 +1,7 @@
 import test_tabs { css, open_tab, wait }
 import ./helpers { played }
 import ./music_box { Speaker }
-import ./player { Silence, chest_sizes, finish, next_birth, open_game, play, tally, touch }
+import ./player { Silence, chest_sizes, finish, next_birth, open_game, patches, play, tally, touch }
 
 with test_tabs, Speaker = Silence {}
 
@@ -101,4 +101,21 @@ test "a finished game that never reached the chest goes in before the next begin
   tab.reload()
   tab.click("Begin a new quilt")
   expect chest_sizes(tab) == ["6 patches"]
+}
+
+test "whichever moves find storage full, the first with room saves the game and its keepsake" {
+  set_time_limit(120s)
+  moves = ["See the keepsake", "Begin a new quilt", "Welcome the next baby", css("#place-0")]
+  full_from = each(0..3)
+  room_from = each(full_from + 1..4)
+  tab = open_game(played(1, [3, 0, 0, 0]))
+  for i, move in moves[..room_from + 1] {
+    tab.set_storage_full(full_from <= i < room_from)
+    tab.click(move)
+    wait(2s)
+  }
+
+  before = patches(tab)
+  tab.reload()
+  expect patches(tab) == before and chest_sizes(tab) == ["7 patches"]
 }
