@@ -52,6 +52,8 @@ pub action go_on() {
 }
 
 pub fn start_over() {
+  // The chest may have had no room for this quilt when it was finished, on an earlier visit.
+  if @game.phase == :finished { keep_in_chest() }
   switch_to(new_game())
   @taken_out = none
   save()
@@ -76,7 +78,14 @@ fn keep_in_chest() {
   })
 }
 
-fn save() { @saved.set(record_of(@game)) }
+fn save() {
+  @saved.set(record_of(@game))
+
+  // A chest that couldn't be saved is still in memory, and any change tries to save it again.
+  if @saved_chest.has_failed {
+    @saved_chest.change(_ => {})
+  }
+}
 
 // Every tab shows the same game, so that an old tab can't save over a newer one's progress.
 fn follow_other_tab() {
