@@ -119,3 +119,11 @@ test "whichever moves find storage full, the first with room saves the game and 
   tab.reload()
   expect patches(tab) == before and chest_sizes(tab) == ["7 patches"]
 }
+
+// If the game's own saves fail, a reload goes back to an earlier round, which can end another way.
+test "a quilt that's finished a second way becomes a keepsake too" {
+  tab = open_game(played(1, []))
+  tab.store(:local, "chest", `{"quilts":[{"seed":1,"touches":[0,0,0],"has_gone_on":true}]}`)
+  _ = finish(tab, [3, 0, 0, 0])
+  expect chest_sizes(tab) == ["7 patches", "6 patches"]
+}
