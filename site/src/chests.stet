@@ -27,6 +27,9 @@ pub fn Chest.tidy(edit self) {
 
 // When the chest is full, its smallest quilt makes room.
 pub fn Chest.keep(edit self, quilt: Record) {
+  // No quilt is turned away.
+  claim @quilts.has(quilt)
+
   spec before = old @quilts
   spec is_there = before.any(kept => kept.seed == quilt.seed)
   claim if is_there { @quilts == before } else { @quilts.first() == quilt }
