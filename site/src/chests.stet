@@ -18,7 +18,7 @@ pub fn Chest.keepsakes(self) -> List<Game> {
   @quilts.filter_map(record => record.keepsake())
 }
 
-// A record that can't be shown would take up room, and keep out a keepsake with the same seed.
+// A record that can't be shown would take up a keepsake's room.
 pub fn Chest.tidy(edit self) {
   claim @quilts == (old @quilts).filter(record => record.keepsake() is not none)
 
@@ -31,7 +31,7 @@ pub fn Chest.keep(edit self, quilt: Record) {
   claim @quilts.has(quilt)
 
   spec before = old @quilts
-  spec is_there = before.any(kept => kept.seed == quilt.seed)
+  spec is_there = before.has(quilt)
   claim if is_there { @quilts == before } else { @quilts.first() == quilt }
   claim if not is_there and before.size < 12 { @quilts[1..] == before }
 
@@ -44,7 +44,7 @@ pub fn Chest.keep(edit self, quilt: Record) {
   }
 
   // Two tabs can finish the same game.
-  if @quilts.any(kept => kept.seed == quilt.seed) { return }
+  if @quilts.has(quilt) { return }
   if @quilts.size >= capacity { _ = @quilts.remove(oldest_of_smallest(@quilts)) }
   @quilts.insert(0, quilt)
 }
