@@ -1,5 +1,6 @@
 import test_tabs { css, open_tab, wait }
-import ./player { Silence, finish, play, tally }
+import ./helpers { finished, flawless }
+import ./player { Silence, finish, open_game, play, tally }
 
 with test_tabs, Speaker = Silence {}
 
@@ -22,6 +23,30 @@ test "the keepsake fits a narrow phone" {
   tab.resize(320, 640)
   _ = finish(tab, [0, 1, 2])
   expect not tab.overflows_horizontally(css("html"))
+}
+
+test "the last mistake's box is in view on a small phone that's held sideways" {
+  set_time_limit(120s)
+  tab = open_game(flawless(1, 13))
+  tab.resize(568, 320)
+  box = tab.bounding_box(css(".cross:last-child"))
+  expect box.x + box.width <= 568.0
+}
+
+test "a color name doesn't run under the next on a small phone" {
+  set_time_limit(120s)
+  tab = open_game(flawless(1, 37))
+  tab.resize(320, 568)
+  tab.click("Color names")
+  names = tab.bounding_boxes(css(".color-names"))
+  expect not names[0].overlaps(names[1])
+}
+
+test "a long game's lifelines show on a phone" {
+  set_time_limit(120s)
+  tab = open_game(finished(1, 64))
+  tab.resize(375, 740)
+  expect tab.bounding_box(css("tbody tr:first-child .stitch:first-child")).width > 1.0
 }
 
 test "a double click that begins a quilt doesn't skip its heirlooms" {

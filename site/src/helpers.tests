@@ -37,3 +37,10 @@ pub fn is_even(counts: [Int]) -> Bool {
   share = F64(counts.sum()) / F64(counts.size)
   counts.all(count => (F64(count) - share).abs() < 4.0 * share.sqrt())
 }
+
+// A finished game of this many patches, in which the last three were passed over for the heirlooms.
+pub fn finished(seed: Int, size: Int) -> Game {
+  var game = played(seed, List.filled_by(size - 6, round => round + 3) + [0, 1, 2])
+  game.go_on()
+  game
+}
