@@ -1,4 +1,5 @@
-import test_tabs { css, open_tab, wait }
+import test_tabs { BrowserTab, css, open_tab, wait }
+import ./games { Game }
 import ./helpers { finished, flawless }
 import ./player { Silence, finish, open_game, play, tally }
 
@@ -47,6 +48,31 @@ test "a long game's lifelines show on a phone" {
   tab = open_game(finished(1, 64))
   tab.resize(375, 740)
   expect tab.bounding_box(css("tbody tr:first-child .stitch:first-child")).width > 1.0
+}
+
+fn phone_showing(game: Game) -> BrowserTab {
+  (width, height) = each((320, 568), (375, 667), (568, 320), (667, 375))
+  tab = open_game(game)
+  tab.resize(width, height)
+  tab
+}
+
+test "on any phone and at any size of quilt, the game fits and its color names are clear" {
+  set_time_limit(120s)
+  tab = phone_showing(flawless(1, each(4, 16, 37, 64) - 3))
+  tab.click("Color names")
+  expect not tab.overflows_horizontally(css("html, .tally"))
+  names = tab.bounding_boxes(css(".color-names"))
+  for i in 1..names.size { expect not names[i - 1].overlaps(names[i]) }
+}
+
+test "on any phone and at any size of quilt, the keepsake fits and its lifelines show" {
+  set_time_limit(120s)
+  size = each(6, 64)
+  tab = phone_showing(finished(1, size))
+  expect not tab.overflows_horizontally(css("html"))
+  stitches = tab.bounding_boxes(css("tbody tr:first-child .stitch"))
+  expect stitches.size == size - 3 and stitches.all(stitch => stitch.width > 1.0)
 }
 
 test "a double click that begins a quilt doesn't skip its heirlooms" {
