@@ -23,7 +23,7 @@
   border-radius: 2px;
   background: var(--ink);
   color: #fff;
-  font: clamp(0.6rem, 9cqw, 0.85rem) / 1.2 system-ui, sans-serif;
+  font: clamp(min(0.6rem, 22cqw), 9cqw, 0.85rem) / 1.2 system-ui, sans-serif;
   white-space: nowrap;
   animation: appear 200ms 450ms backwards;
 }

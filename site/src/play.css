@@ -26,6 +26,7 @@ dd { margin: 0; color: var(--linen); font-size: 1.7em; line-height: 1.3; }
 .stitched { border-color: #fff8; background: var(--thread); color: #fff; rotate: -6deg; }
 
 @media (orientation: portrait) or (height < 32rem) {
+  .tally { flex-wrap: wrap; column-gap: 0.3rem; padding-inline: 0; }
   .tally > div { display: flex; align-items: center; gap: 0.4rem; }
   dt { font-size: 0.65rem; letter-spacing: 0.06em; }
   dd { font-size: 1.25em; }

@@ -28,11 +28,11 @@
   grid-auto-flow: column;
   grid-auto-columns: minmax(0, 1fr);
   place-items: center;
-  gap: 3px;
   width: min(22rem, 45vw);
 }
 
-.stitch { width: 100%; }
+/* The gaps between stitches shrink with them, or in a long game they'd take all of the room. */
+.stitch { width: max(100% - 3px, 70%); }
 .stitch-familiar { height: 4px; border-radius: 2px; background: #24479a; }
 .stitch-doubted { height: 2px; background: #a8977c; }
 .stitch-found, .stitch-missed, .stitch-mistaken { flex: none; width: 0.8rem; height: 0.8rem; }
