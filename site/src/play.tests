@@ -1,5 +1,5 @@
 import test_tabs { css, open_tab, wait }
-import ./helpers { flawless }
+import ./helpers { flawless, played }
 import ./music_box { Speaker }
 import ./player { Silence, headline, next_birth, open_game, patches, tally, touch }
 
@@ -101,4 +101,10 @@ test "the hint is that of the newcomer's generation, at both ends of each" {
   expect tab.count(css(".spot")) == size
   expect tab.has_text(css(".eyebrow"), "{generation} generation")
   expect tab.has_text(css(".story .hint"), hint)
+}
+
+// A high-contrast theme paints every cross, even one whose color was meant to hide it.
+test "the tally has a cross for a mistake, and none for the two that are left" {
+  tab = open_game(played(1, [0]))
+  expect tab.count(css(".cross")) == 3 and tab.count(css(".cross svg")) == 1
 }
