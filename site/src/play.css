@@ -18,7 +18,6 @@ dd { margin: 0; color: var(--linen); font-size: 1.7em; line-height: 1.3; }
   height: 1.5rem;
   border: 1.5px dashed var(--chalk);
   border-radius: 4px;
-  color: transparent;
   font-size: 1rem;
   transition: background-color 400ms, rotate 400ms;
 }

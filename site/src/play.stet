@@ -23,7 +23,7 @@ view Tally(game: Game) {
         <span class="sr-only">"{game.mistakes()} of {mistakes_allowed}"</span>
         for mistake in 0..mistakes_allowed {
           <span class="cross" class.stitched={mistake < game.mistakes()}>
-            <Icon name={icons.x}/>
+            if mistake < game.mistakes() { <Icon name={icons.x}/> }
           </span>
         }
       </dd>
