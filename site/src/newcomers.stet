@@ -58,9 +58,9 @@ spec fn is_all_old(design: Design, seen: [Patch]) -> Bool {
     and seen.any(older => older.design.accent == design.accent)
 }
 
-// No near twin is left to make. Whether the third generation can run out is left to the tests.
+// No near twin is left to make.
 pub spec fn has_run_out(seen: [Patch]) -> Bool {
-  if seen.size < 14 { return seen.size >= 9 }
+  if seen.size < 14 { return false }
   every a in seen {
     every b in seen {
       is_taken(Design { ..a.design, block: b.design.block }, seen)
@@ -77,6 +77,7 @@ spec fn is_taken(design: Design, seen: [Patch]) -> Bool {
 
 // Returns none once every design that the family could make is on the quilt already.
 pub fn invent(seen: [Patch], edit rng: Rng) -> Patch? {
+  proved require every number, patch in seen { borrows_from(patch, seen[..number]) }
   claim if result is some(patch) {
     every older in seen { older.design != patch.design }
   }
@@ -109,6 +110,10 @@ pub fn invent(seen: [Patch], edit rng: Rng) -> Patch? {
 
   prove every a in seen { is_spent(a.design, loans, bases, seen) }
   prove if generation == :second { is_taken(bases[0].borrowing(loans[0], seen[0].design), seen) }
+  prove generation != :third by {
+    if generation == :third { a_mix_is_left(loans, bases, seen) }
+  }
+
   prove if generation == :fourth { has_run_out(seen) } by { no_twin_is_left(loans, bases, seen) }
   none
 }
@@ -139,6 +144,26 @@ proof fn no_twin_is_left(loans: [List<Feature>], bases: [Design], seen: [Patch])
   require every b in seen { bases.has(b.design) }
   require every a in seen { is_spent(a.design, loans, bases, seen) }
   claim has_run_out(seen)
+}
+
+// The first four patches share nothing, so one loan among them makes 16 designs, which is more than
+// the third generation has room for.
+proof fn a_mix_is_left(loans: [List<Feature>], bases: [Design], seen: [Patch]) {
+  require 9 <= seen.size < 14
+  require every number, patch in seen { borrows_from(patch, seen[..number]) }
+  require every loan in loans_for(:third) { loans.has(loan) }
+  require every b in seen { bases.has(b.design) }
+  claim not (every a in seen { is_spent(a.design, loans, bases, seen) })
+
+  if not (every a in seen { is_spent(a.design, loans, bases, seen) }) { return }
+  prove every later in 0..4 {
+    every earlier in 0..later { in_common(seen[later].design, seen[earlier].design) == 0 }
+  }
+
+  mixes =
+    range_list(0, 16).map(i => seen[i % 4].design.borrowing([:block, :print], seen[i / 4].design))
+  prove every mix in mixes { is_taken(mix, seen) }
+  pigeonhole(mixes, mix => mix, seen.map(patch => patch.design))
 }
 
 fn is_new(design: Design, seen: [Patch]) -> Bool { seen.all(patch => patch.design != design) }

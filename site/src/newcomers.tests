@@ -33,7 +33,6 @@ test "the tenth is the first to repeat a block, and from the fifteenth each is a
   for number in 14..20 { expect closest(patches, number) == 3 }
 }
 
-// The proofs leave this case out, and cover the other generations.
 test "the third generation never runs out of designs" {
   for seed in 0..2000 { expect family(seed, 14).size == 14 }
 }
