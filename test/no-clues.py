@@ -3,6 +3,7 @@
 
 This plays the same round in several games, whose newest patches are in different places. Once the
 designs and the names are blanked out, the markup, the animations and the focus have to be the same.
+And however long the player then looks, nothing more may happen.
 """
 import difflib
 import sys
@@ -43,6 +44,20 @@ GO_ON = """async () => {
   return { arriving: await arriving, settled: await settled }
 }"""
 
+# Keeps a list of every later change to the markup or the focus, and of every later animation.
+WATCH = """() => {
+  window.changes = []
+  const note = it => changes.push(`${it.type} at ${it.target.id || it.target.nodeName}`)
+  new MutationObserver(records => records.forEach(note))
+    .observe(document, { subtree: true, childList: true, attributes: true, characterData: true })
+  for (const name of ["focusin", "scroll"]) addEventListener(name, note, true)
+  const animate = Element.prototype.animate
+  Element.prototype.animate = function (...args) {
+    note({ type: "animate", target: this })
+    return animate.apply(this, args)
+  }
+}"""
+
 
 def play_round(tab, seed, size, has_color_names):
     """Returns the place of the newest patch, and all that the page says apart from the designs."""
@@ -56,11 +71,22 @@ def play_round(tab, seed, size, has_color_names):
     return place, seen["arriving"]["page"] + seen["settled"]
 
 
-with open_tab() as tab:
-    # There's a size from each generation.
-    for size, has_color_names in [(4, False), (8, True), (11, False), (16, True)]:
+def changes_in_an_hour(tab):
+    """Runs the page's clock ahead, and leaves it stopped."""
+    tab.run(WATCH)
+    tab.send("Emulation.setVirtualTimePolicy", policy="advance", budget=60 * 60 * 1000)
+    tab.receive(lambda message: message.get("method") == "Emulation.virtualTimeBudgetExpired")
+    return tab.run("() => changes")
+
+
+# There's a size from each generation.
+for size, has_color_names in [(4, False), (8, True), (11, False), (16, True)]:
+    with open_tab() as tab:
         places, pages = zip(*[play_round(tab, seed, size, has_color_names) for seed in (1, 2, 3)])
         assert len(set(places)) > 1, f"choose other seeds, as the newest of {size} is in one place"
         for page in pages[1:]:
             clues = list(difflib.unified_diff(pages[0], page, n=0, lineterm=""))
             assert not clues, f"two quilts of {size} differ:\n" + "\n".join(clues[2:14])
+
+        changes = changes_in_an_hour(tab)
+        assert not changes, f"a quilt of {size} changed as it was looked at: {changes[:5]}"
