@@ -13,7 +13,10 @@ pub fn chance_for(choice: Choice, seed: Int, size: Size) -> Rng {
 // A fair draw from all the places that the quilt will have once it has grown from `old_size`.
 pub fn newcomer_place(seed: Int, old_size: Size) -> Size {
   claim result <= old_size
-  claim before chance_for(choice, _, size) { choice == :place and size == old_size }
+  claim chance_for.calls.size == 1
+  claim before chance_for(choice, from_seed, size) {
+    choice == :place and from_seed == seed and size == old_size
+  }
 
   var rng = chance_for(:place, seed, old_size)
   rng.below(old_size + 1)
