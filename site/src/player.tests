@@ -1,6 +1,6 @@
 // Plays the page as a person would, by remembering what was on it.
 import json
-import test_tabs { BrowserTab, css, open_tab, wait }
+import test_tabs { BrowserTab, css, open_blank_tab, wait }
 import ./games { Game }
 import ./music_box { Note, Speaker }
 import ./records { record_of }
@@ -13,9 +13,9 @@ pub Silence is Speaker {
 
 // Opens the page in a browser of its own, where this game was saved.
 pub fn open_game(game: Game) -> BrowserTab {
-  tab = open_tab("/", browser: "seed {game.quilt.seed}")
+  tab = open_blank_tab(browser: "seed {game.quilt.seed}")
   tab.store(:local, "game", json.encode(record_of(game)))
-  tab.reload()
+  tab.visit("/")
   tab
 }
 
