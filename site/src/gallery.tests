@@ -127,3 +127,11 @@ test "a quilt that's finished a second way becomes a keepsake too" {
   _ = finish(tab, [3, 0, 0, 0])
   expect chest_sizes(tab) == ["7 patches", "6 patches"]
 }
+
+test "a chest that can't be read starts again, and its text is set aside" {
+  damaged = `{"quilts":[{"seed":1,"touches":[-1]}]}`
+  tab = open_game(played(1, []))
+  tab.store(:local, "chest", damaged)
+  _ = finish(tab, [0, 0, 0])
+  expect chest_sizes(tab) == ["6 patches"] and tab.stored(:local, "chest.unread") == damaged
+}
