@@ -1,5 +1,7 @@
-import test_tabs { css, open_tab, wait }
-import ./helpers { played }
+import json
+import test_tabs { BrowserTab, css, open_tab, wait }
+import ./chests { Chest }
+import ./helpers { finished_record, played }
 import ./music_box { Speaker }
 import ./player { Silence, chest_sizes, finish, next_birth, open_game, patches, play, tally, touch }
 
@@ -134,4 +136,47 @@ test "a chest that can't be read starts again, and its text is set aside" {
   tab.store(:local, "chest", damaged)
   _ = finish(tab, [0, 0, 0])
   expect chest_sizes(tab) == ["6 patches"] and tab.stored(:local, "chest.unread") == damaged
+}
+
+// The text of a chest that has seeds 1 to `count` in that order, each with this many patches.
+fn chest_of(count: Int, size: Int) -> Text {
+  json.encode(Chest { quilts: List.filled_by(count, i => finished_record(i + 1, size)) })
+}
+
+// Opens the page with this in the chest, and seed 13 just past its third mistake.
+fn open_with_chest(text: Str) -> BrowserTab {
+  tab = open_game(played(13, [0, 0, 0]))
+  tab.store(:local, "chest", text)
+  tab.reload()
+  tab
+}
+
+fn see_keepsake_and_reload(tab: BrowserTab) {
+  tab.click("See the keepsake")
+  wait(2s)
+  tab.reload()
+}
+
+fn surnames(seeds: [Int]) -> List<Text> { seeds.map(seed => "{Family(seed).surname}") }
+
+fn turns_offered(tab: BrowserTab) -> List<Text> {
+  ["Newer", "Older"].filter(label => tab.is_visible(label)).map(label => "{label}")
+}
+
+test "a thirteenth keepsake moves the oldest to a second page" {
+  set_time_limit(120s)
+  tab = open_with_chest(chest_of(12, 30))
+  tab.click("Cedar chest")
+  expect tab.count(css("dialog li")) == 12 and turns_offered(tab) == []
+  tab.click("Close")
+  see_keepsake_and_reload(tab)
+
+  tab.click("Cedar chest")
+  expect tab.texts(css("dialog li b")) == surnames([13, 1, 2, 3, 4, 5, 6, 7, 8, 9, 10, 11])
+  expect tab.texts(css("dialog small")) == ["6 patches"] + List<Text>.filled(11, "30 patches")
+  expect turns_offered(tab) == ["Older"]
+  tab.click("Older")
+  expect tab.texts(css("dialog li b")) == surnames([12]) and turns_offered(tab) == ["Newer"]
+  tab.click(css("dialog li button"))
+  expect tab.count(css(".tag")) == 30
 }

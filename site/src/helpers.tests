@@ -1,4 +1,5 @@
 import ./games { Game }
+import ./records { Record }
 
 pub fn place_of(game: Game, number: Int) -> Int {
   game.quilt.order.find(number) else panic("patch {number} isn't on the quilt")
@@ -43,4 +44,10 @@ pub fn finished(seed: Int, size: Int) -> Game {
   var game = played(seed, List.filled_by(size - 6, round => round + 3) + [0, 1, 2])
   game.go_on()
   game
+}
+
+// The save of a finished game of this many patches, which ended with three guesses at the first.
+pub fn finished_record(seed: Int, size: Int) -> Record {
+  touches: List<Size> = List.filled_by(size - 3, round => if round < size - 6 { round + 3 } else { 0 })
+  Record { seed, touches, has_gone_on: true }
 }
