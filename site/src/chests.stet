@@ -27,8 +27,9 @@ pub fn Chest.tidy(edit self) {
 
 // When the chest is full, its smallest quilt makes room.
 pub fn Chest.keep(edit self, quilt: Record) {
-  // No quilt is turned away.
+  // No quilt is turned away, and none is given up.
   claim @quilts.has(quilt)
+  claim every kept in old @quilts { @quilts.has(kept) }
 
   spec before = old @quilts
   spec is_there = before.has(quilt)
