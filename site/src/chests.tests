@@ -1,8 +1,21 @@
-fn quilt(seed: Int, rounds: Int) -> Record { Record { seed, touches: List.filled(rounds, 0) } }
+import ./helpers { finished_record }
 
-test "a full chest gives up the oldest of its smallest quilts, and takes no quilt twice" {
+test "the chest keeps every quilt, latest first, and takes no quilt twice" {
   var chest = Chest {}
-  for seed, rounds in [20, 9, 5, 9, 5, 9, 9, 9, 9, 9, 9, 9, 3] { chest.keep(quilt(seed, rounds)) }
-  chest.keep(quilt(12, 3))
-  expect chest.quilts.map(kept => kept.seed) == [12, 11, 10, 9, 8, 7, 6, 5, 4, 3, 1, 0]
+  for seed, size in [23, 12, 8, 12, 8, 12, 12, 12, 12, 12, 12, 12, 6] {
+    chest.keep(finished_record(seed, size))
+  }
+
+  chest.keep(finished_record(12, 6))
+  expect chest.quilts.map(kept => kept.seed) == [12, 11, 10, 9, 8, 7, 6, 5, 4, 3, 2, 1, 0]
+}
+
+test "a record that isn't a keepsake takes no place on a page" {
+  (count, sizes) = each((0, List<Int>()), (1, [1]), (12, [12]), (13, [12, 1]), (24, [12, 12]))
+  chest = Chest {
+    quilts: [Record { seed: 0 }]
+      + List.filled_by(count, seed => seed).flat_map(seed => [finished_record(seed, 6), Record { seed }]),
+  }
+
+  expect List.filled_by(chest.page_count(), number => Int(chest.page(number).size)) == sizes
 }

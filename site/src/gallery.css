@@ -1,6 +1,17 @@
 .gallery { width: min(50rem, 100vw - 1.5rem); max-width: none; }
 header { display: flex; align-items: center; justify-content: space-between; }
 
+nav {
+  display: grid;
+  grid-template: "newer page older" / 1fr auto 1fr;
+  align-items: center;
+  outline: none;
+}
+
+nav p { grid-area: page; }
+.newer { grid-area: newer; justify-self: start; }
+.older { grid-area: older; justify-self: end; }
+
 ul {
   display: grid;
   grid-template-columns: repeat(auto-fill, minmax(min(10rem, 40%), 1fr));

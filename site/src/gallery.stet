@@ -1,13 +1,17 @@
 // The dialog that shows what's in the cedar chest.
 import widgets/dialog
-import ./chests { capacity }
 import ./families { Family }
 import ./games { Game }
 import ./quilt_art { QuiltArt }
 import ./session
 
 pub view Gallery(on.close) {
-  live games = session.chest.keepsakes()
+  var turned_to = 0
+  live page_count = session.chest.page_count()
+
+  // The chest can lose pages while it's open, if the browser's storage is cleared.
+  live page = max(0, min(@turned_to, @page_count - 1))
+  live games = session.chest.page(@page)
 
   fn take_out(game: Game) {
     session.show(game)
@@ -22,7 +26,9 @@ pub view Gallery(on.close) {
     if @games.is_empty() {
       <p class="hint">"It’s empty so far. Each quilt that you finish is folded away in here."</p>
     } else {
-      <p class="hint">"It holds {capacity} keepsakes. When it’s full, the smallest makes room."</p>
+      if @page_count > 1 {
+        <Pager page={@page} count={@page_count} on.turn={@turned_to = value}/>
+      }
       <ul>
         for i, game in @games key i {
           <li>
@@ -36,4 +42,17 @@ pub view Gallery(on.close) {
       </ul>
     }
   </dialog.Dialog>
+}
+
+view Pager(page: Int, count: Int, on.turn: Int) {
+  // The tabindex lets this catch the focus when a button goes away at either end.
+  <nav aria-label="Pages" tabindex="-1">
+    if page > 0 {
+      <button class="newer" on.click={on.turn(page - 1)}>"Newer"</button>
+    }
+    <p class="hint" role="status">"Page {page + 1} of {count}"</p>
+    if page < count - 1 {
+      <button class="older" on.click={on.turn(page + 1)}>"Older"</button>
+    }
+  </nav>
 }

@@ -1,5 +1,5 @@
 import json
-import test_tabs { BrowserTab, css, open_tab, wait }
+import test_tabs { BrowserTab, css, open_tab, role, wait }
 import ./chests { Chest }
 import ./helpers { finished_record, played }
 import ./music_box { Speaker }
@@ -159,6 +159,10 @@ fn see_keepsake_and_reload(tab: BrowserTab) {
 
 fn surnames(seeds: [Int]) -> List<Text> { seeds.map(seed => "{Family(seed).surname}") }
 
+fn saved_seeds(tab: BrowserTab) -> List<Int> {
+  json.decode<Chest>(tab.stored(:local, "chest") else "").quilts.map(record => record.seed)
+}
+
 fn turns_offered(tab: BrowserTab) -> List<Text> {
   ["Newer", "Older"].filter(label => tab.is_visible(label)).map(label => "{label}")
 }
@@ -179,4 +183,48 @@ test "a thirteenth keepsake moves the oldest to a second page" {
   expect tab.texts(css("dialog li b")) == surnames([12]) and turns_offered(tab) == ["Newer"]
   tab.click(css("dialog li button"))
   expect tab.count(css(".tag")) == 30
+}
+
+test "the pages turn both ways, and the chest opens on the latest every time" {
+  tab = open_with_chest(chest_of(25, 6))
+  tab.click("Cedar chest")
+  for (turn, page, (from, to), offered) in [
+    ("Older", 2, (13, 25), "Newer Older"),
+    ("Older", 3, (25, 26), "Newer"),
+    ("Newer", 2, (13, 25), "Newer Older"),
+  ] {
+    tab.click(turn)
+    expect tab.is_visible("Page {page} of 3") and turns_offered(tab).join(" ") == offered
+    expect tab.texts(css("dialog li b")) == surnames(List.filled_by(to - from, i => from + i))
+  }
+
+  tab.click("Close")
+  tab.click("Cedar chest")
+  expect tab.is_visible("Page 1 of 3") and turns_offered(tab) == ["Older"]
+}
+
+test "an open chest that loses pages shows its last" {
+  tab = open_with_chest(chest_of(13, 6))
+  tab.click("Cedar chest")
+  tab.click("Older")
+  tab.store(:local, "chest", chest_of(2, 7))
+  expect tab.texts(css("dialog small")) == ["7 patches", "7 patches"] and turns_offered(tab) == []
+}
+
+test "full storage is reported, and costs none of the keepsakes that were saved" {
+  tab = open_with_chest(chest_of(12, 7))
+  tab.set_storage_full(true)
+  tab.click("See the keepsake")
+  wait(2s)
+  expect tab.count(role(:alert)) == 1 and tab.stored(:local, "chest") == chest_of(12, 7)
+  tab.set_storage_full(false)
+  tab.click("Begin a new quilt")
+  expect saved_seeds(tab) == [13, 1, 2, 3, 4, 5, 6, 7, 8, 9, 10, 11, 12]
+}
+
+test "a tab that missed another's keepsake doesn't save over it" {
+  tab = open_with_chest(chest_of(12, 6))
+  tab.store(:local, "chest", chest_of(12, 6).replace(`"seed":1,`, `"seed":99,`), is_heard: false)
+  see_keepsake_and_reload(tab)
+  expect saved_seeds(tab) == [13, 99, 2, 3, 4, 5, 6, 7, 8, 9, 10, 11, 12]
 }
