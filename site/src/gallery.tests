@@ -228,3 +228,14 @@ test "a tab that missed another's keepsake doesn't save over it" {
   see_keepsake_and_reload(tab)
   expect saved_seeds(tab) == [13, 99, 2, 3, 4, 5, 6, 7, 8, 9, 10, 11, 12]
 }
+
+test "a quilt of 300 patches stays in the chest, and can be taken out" {
+  set_time_limit(240s)
+  tab = open_with_chest(chest_of(1, 300))
+  expect chest_sizes(tab) == ["300 patches"]
+  see_keepsake_and_reload(tab)
+  tab.click("Cedar chest")
+  expect tab.texts(css("dialog small")) == ["6 patches", "300 patches"]
+  tab.click(css("dialog li:nth-child(2) button"))
+  expect tab.count(css(".tag")) == 300
+}
