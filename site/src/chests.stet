@@ -31,8 +31,9 @@ pub fn Chest.page(self, number: Size) -> List<Game> {
 
   records = @keepsakes()
   from = min(number * page_size, records.size)
-  records[from..min(from + page_size, records.size)]
-    .map(record => record.keepsake() else panic("it's a keepsake"))
+  records[from..min(from + page_size, records.size)].map(
+    record => record.keepsake() else panic("it's a keepsake")
+  )
 }
 
 // A record that can't be shown would take up room in storage.

@@ -13,8 +13,9 @@ test "the chest keeps every quilt, latest first, and takes no quilt twice" {
 test "a record that isn't a keepsake takes no place on a page" {
   (count, sizes) = each((0, List<Int>()), (1, [1]), (12, [12]), (13, [12, 1]), (24, [12, 12]))
   chest = Chest {
-    quilts: [Record { seed: 0 }]
-      + List.filled_by(count, seed => seed).flat_map(seed => [finished_record(seed, 6), Record { seed }]),
+    quilts: [Record { seed: 0 }] + List
+      .filled_by(count, seed => seed)
+      .flat_map(seed => [finished_record(seed, 6), Record { seed }]),
   }
 
   expect List.filled_by(chest.page_count(), number => Int(chest.page(number).size)) == sizes

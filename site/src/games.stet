@@ -25,8 +25,10 @@ pub type Game {
   // Nobody is asked again after a third mistake.
   claim wrong_guesses(@guesses) <= 3
   claim if @phase == :seeking { wrong_guesses(@guesses) < 3 }
+  claim every rounds in 0..@guesses.size { wrong_guesses(@guesses[..rounds]) < 3 }
   // Nobody is stopped sooner while there's a patch to make.
   claim if @phase == :finished { wrong_guesses(@guesses) == 3 or has_run_out(@quilt.patches) }
+  claim if @phase == :finished { wrong_guesses(@guesses) == 3 or @quilt.patches.size == 1944 }
 
 // The claims spell out their own numbers and tests, so that a slip in the code can't change them.
 pub spec fn are_rounds(guesses: [Guess]) -> Bool {
@@ -94,7 +96,10 @@ pub fn Game.go_on(edit self) {
   spec is_between_rounds = old @phase == :opening or old @phase == :answered
   claim @guesses == old @guesses and @quilt.seed == old @quilt.seed
   claim if not is_between_rounds { identical(self, old self) }
-  claim if is_between_rounds and wrong_guesses(@guesses) == 3 { @phase == :finished }
+  claim if is_between_rounds {
+    (@phase == :finished) == (wrong_guesses(@guesses) == 3 or old @quilt.patches.size == 1944)
+  }
+
   claim if @phase == :finished { identical(@quilt, old @quilt) }
   claim if is_between_rounds and @phase != :finished {
     @phase == :seeking and @quilt.patches[..@quilt.size() - 1] == old @quilt.patches

@@ -48,6 +48,7 @@ pub fn finished(seed: Int, size: Int) -> Game {
 
 // The save of a finished game of this many patches, which ended with three guesses at the first.
 pub fn finished_record(seed: Int, size: Int) -> Record {
-  touches: List<Size> = List.filled_by(size - 3, round => if round < size - 6 { round + 3 } else { 0 })
+  touches: List<Size> =
+    List.filled_by(size - 3, round => if round < size - 6 { round + 3 } else { 0 })
   Record { seed, touches, has_gone_on: true }
 }

@@ -1,6 +1,7 @@
 // The quilt, and the rules that it always keeps.
 import ./looks { different_designs_look_different, look_different }
 import ./newcomers { Patch, borrows_from, has_run_out, invent }
+import ./repertoire { designs_end, designs_last }
 import ./sewing { are_distinct, chance_for, newcomer_place, resew }
 
 // `patches` is in order of birth. `order` has the number of the patch in each place, as you'd read
@@ -15,6 +16,7 @@ pub type Quilt {
   }
   // Every patch was made from the ones before it.
   claim every number, patch in @patches { borrows_from(patch, @patches[..number]) }
+  claim @patches.size <= 1944
   // Every patch has exactly one place.
   claim @order.size == @patches.size
   claim every number in 0..@patches.size { @order.has(number) }
@@ -30,6 +32,7 @@ pub fn Quilt.grow(edit self) -> Bool {
   spec size = old @patches.size
   spec place = newcomer_place(old @seed, size)
   claim @seed == old @seed
+  claim result == (size < 1944)
   claim if not result { identical(self, old self) and has_run_out(@patches) }
 
   // There's exactly one more patch, and the old ones are as they were.
@@ -45,9 +48,14 @@ pub fn Quilt.grow(edit self) -> Bool {
   claim if result and size >= 2 { @order[..place] + @order[place + 1..] != old @order }
 
   var rng = chance_for(:design, @seed, @patches.size)
-  patch = invent(@patches, edit rng) else return false
+  patch = invent(@patches, edit rng) else {
+    proof designs_last(@patches)
+    return false
+  }
+
   @order = resew(@order, @seed)
   @patches.push(patch)
+  proof designs_end(@patches)
   true
 }
 

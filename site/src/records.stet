@@ -1,7 +1,7 @@
 // A game as it's saved. It's restored by playing it again, so whatever is in storage, a restored
 // game keeps every rule.
 import json { Json }
-import ./games { Game }
+import ./games { Game, wrong_guesses }
 
 // `has_gone_on` says that the player has left the answer to the last of their `touches`.
 pub data Record { seed: Int, touches: List<Size> = [], has_gone_on: Bool = false }
@@ -13,9 +13,36 @@ spec fn is_record_of(record: Record, game: Game) -> Bool {
     and every round, guess in game.guesses { guess.touched == record.touches[round] }
 }
 
+// How many of the first rounds' guesses weren't the newest patch.
+spec fn misses(record: Record, rounds: Int) -> Int {
+  range_list(0, rounds).count(round => record.touches[round] != 3 + round)
+}
+
+// A game could have had these first rounds. In each there was a chance left and a patch to add, and
+// the guess was on the quilt.
+spec fn could_play(record: Record, rounds: Int) -> Bool {
+  every round in 0..rounds {
+    misses(record, round) < 3 and 3 + round < 1944 and record.touches[round] <= 3 + round
+  }
+}
+
+spec fn is_ended(record: Record) -> Bool {
+  rounds = record.touches.size
+  could_play(record, rounds)
+    and record.has_gone_on
+    and (misses(record, rounds) == 3 or 3 + rounds == 1944)
+}
+
 pub fn record_of(game: Game) -> Record {
   claim is_record_of(result, game)
   claim result.has_gone_on == (game.phase is :seeking | :finished)
+
+  // With the claim on `keepsake`, this says that a finished game can always be taken out again.
+  claim if game.phase == :finished { is_ended(result) } by {
+    prove every rounds in 0..=game.guesses.size {
+      wrong_guesses(game.guesses[..rounds]) == misses(result, rounds)
+    }
+  }
 
   Record {
     seed: game.quilt.seed,
@@ -26,12 +53,17 @@ pub fn record_of(game: Game) -> Record {
 
 // Returns none if no game could have gone this way.
 pub fn Record.replay(self) -> Game? {
+  claim (result is not none) == could_play(self, @touches.size)
+
   // A reload takes back no guess, and adds none.
   claim if result is some(game) { is_record_of(self, game) }
   claim if result is some(game) { @has_gone_on == (game.phase is :seeking | :finished) }
 
   var game = Game(@seed)
-  for number in @touches {
+  for round, number in @touches {
+    invariant game.guesses.size == round and could_play(self, round)
+    invariant wrong_guesses(game.guesses) == misses(self, round)
+
     game.go_on()
     if game.phase != :seeking { return none }
     game.touch(try game.quilt.order.find(number))
@@ -43,6 +75,7 @@ pub fn Record.replay(self) -> Game? {
 
 // Returns none unless the game was played to its end.
 pub fn Record.keepsake(self) -> Game? {
+  claim (result is not none) == is_ended(self)
   claim if result is some(game) { game.phase == :finished and is_record_of(self, game) }
 
   game = try @replay()
