@@ -1,7 +1,7 @@
 // The cedar chest, where finished quilts are kept.
 import json { Json }
 import ./games { Game }
-import ./records { Record }
+import ./records { Record, is_ended }
 
 const page_size = 12
 
@@ -11,9 +11,9 @@ pub Chest is Json
 
 // The records that can be taken out as finished games.
 fn Chest.keepsakes(self) -> List<Record> {
-  claim result == @quilts.filter(record => record.keepsake() is not none)
+  claim result == @quilts.filter(record => is_ended(record))
 
-  @quilts.filter(record => record.keepsake() is not none)
+  @quilts.filter(record => record.is_keepsake())
 }
 
 pub fn Chest.page_count(self) -> Size {
@@ -38,7 +38,7 @@ pub fn Chest.page(self, number: Size) -> List<Game> {
 
 // A record that can't be shown would take up room in storage.
 pub fn Chest.tidy(edit self) {
-  claim @quilts == (old @quilts).filter(record => record.keepsake() is not none)
+  claim @quilts == (old @quilts).filter(record => is_ended(record))
 
   @quilts = @keepsakes()
 }

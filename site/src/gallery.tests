@@ -239,3 +239,20 @@ test "a quilt of 300 patches stays in the chest, and can be taken out" {
   tab.click(css("dialog li:nth-child(2) button"))
   expect tab.count(css(".tag")) == 300
 }
+
+test "500 keepsakes fill 42 pages" {
+  set_time_limit(240s)
+  tab = open_with_chest(chest_of(500, 30))
+  tab.click("Cedar chest")
+  for page in 1..42 {
+    expect tab.is_visible("Page {page} of 42") and tab.count(css("dialog li")) == 12
+    tab.click("Older")
+  }
+
+  expect tab.texts(css("dialog li b")) == surnames([493, 494, 495, 496, 497, 498, 499, 500])
+  expect turns_offered(tab) == ["Newer"]
+  tab.click("Close")
+  tab.click("Cedar chest")
+  expect tab.is_visible("Page 1 of 42")
+  expect tab.texts(css("dialog li b")) == surnames([1, 2, 3, 4, 5, 6, 7, 8, 9, 10, 11, 12])
+}

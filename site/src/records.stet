@@ -1,7 +1,8 @@
 // A game as it's saved. It's restored by playing it again, so whatever is in storage, a restored
 // game keeps every rule.
 import json { Json }
-import ./games { Game, wrong_guesses }
+import ./games { Game, heirlooms, mistakes_allowed, wrong_guesses }
+import ./repertoire { most_patches }
 
 // `has_gone_on` says that the player has left the answer to the last of their `touches`.
 pub data Record { seed: Int, touches: List<Size> = [], has_gone_on: Bool = false }
@@ -26,7 +27,8 @@ spec fn could_play(record: Record, rounds: Int) -> Bool {
   }
 }
 
-spec fn is_ended(record: Record) -> Bool {
+// The record is of a game that was played to its end.
+pub spec fn is_ended(record: Record) -> Bool {
   rounds = record.touches.size
   could_play(record, rounds)
     and record.has_gone_on
@@ -80,4 +82,20 @@ pub fn Record.keepsake(self) -> Game? {
 
   game = try @replay()
   if game.phase == :finished { game } else { none }
+}
+
+// This doesn't play the game again, so it's quick enough to ask of every record in the chest.
+pub fn Record.is_keepsake(self) -> Bool {
+  claim result == is_ended(self)
+
+  var mistakes = 0
+  for round, touched in @touches {
+    invariant could_play(self, round) and mistakes == misses(self, round)
+
+    newest = heirlooms + round
+    if mistakes >= mistakes_allowed or newest >= most_patches or touched > newest { return false }
+    if touched != newest { mistakes += 1 }
+  }
+
+  @has_gone_on and (mistakes == mistakes_allowed or heirlooms + @touches.size == most_patches)
 }
