@@ -3,9 +3,9 @@ import ./helpers { flawless }
 import ./layouts { Layout }
 import ./player { open_game, patches }
 
-test "black and white are a thousand apart, and a gray has no hue" {
+test "black and white are a million apart, and a gray has no hue" {
   expect shade_of("#000") == Shade { lightness: 0, redness: 0, yellowness: 0 }
-  expect shade_of("#fff") == Shade { lightness: 1000, redness: 0, yellowness: 0 }
+  expect shade_of("#fff") == Shade { lightness: 1_000_000, redness: 0, yellowness: 0 }
 }
 
 test "colors are far apart by how they look, and not by how they're spelled" {
@@ -67,4 +67,40 @@ test "a red Pine Tree and a cinnamon one differ with deuteranopia" with test_tab
 test "yellow and lime differ with protanopia" {
   expect distance(seen_by(protanope, Accent.yellow.color), seen_by(protanope, Accent.lime.color))
     >= 0.08
+}
+
+test "a shade is where the colors library puts it" (red: u8, green: u8, blue: u8) {
+  color = colors.rgb(red, green, blue)
+  (shade, (lightness, redness, yellowness)) = (shade_of("{color}"), color.to_oklab())
+  for (ours, theirs) in [
+    (shade.lightness, lightness),
+    (shade.redness, redness),
+    (shade.yellowness, yellowness),
+  ] {
+    expect (F64(ours) / 1_000_000.0 - theirs).abs() < 0.00001
+  }
+}
+
+test "two colors that only a color-blind player would confuse are too close" {
+  (a, b, vision, apart) = each(
+    ("#b3282d", "#96591c", Vision.deuteranopia, 18_000),
+    ("#f8d03f", "#a3d35f", Vision.protanopia, 38_000),
+  )
+  (first, second) = (shade_of(a, vision: vision), shade_of(b, vision: vision))
+  expect first.is_far_from(second, least: apart - 500)
+    and not first.is_far_from(second, least: apart + 500)
+  expect shade_of(a).is_far_from(shade_of(b)) and not Chip(:muslin, a).is_far_from(Chip(:muslin, b))
+}
+
+test "all 78 pairs of colors are far apart with each kind of vision" {
+  codes =
+    ["{muslin}"] + Dye.all.map(dye => "{dye.color}") + Accent.all.map(accent => "{accent.color}")
+  expect codes.size == 13
+  for i, a in codes {
+    for b in codes[..i] {
+      expect distance(parsed(a), parsed(b)) >= 0.1
+      expect distance(seen_by(protanope, a), seen_by(protanope, b)) >= 0.08
+      expect distance(seen_by(deuteranope, a), seen_by(deuteranope, b)) >= 0.08
+    }
+  }
 }
