@@ -4,21 +4,21 @@
 pub const muslin: Literal = "#fbf4e2"
 
 pub table Dye | color: Literal {
-  red         | "#b3282d"
-  indigo      | "#24479a"
-  green       | "#1f6f45"
-  plum        | "#7b2d84"
-  cinnamon    | "#96591c"
+  red         | "#ab161c"
+  indigo      | "#234aa6"
+  green       | "#20664c"
+  plum        | "#76297a"
+  cinnamon    | "#a76212"
   charcoal    | "#2a292e"
 }
 
 pub table Accent | color: Literal {
-  yellow         | "#f8d03f"
-  pink           | "#f9a3bb"
-  sky            | "#7cc9ee"
-  lime           | "#a3d35f"
-  orange         | "#f78a3c"
-  lilac          | "#b39aec"
+  yellow         | "#ffd734"
+  pink           | "#f9a3bd"
+  sky            | "#7fccf0"
+  lime           | "#a6cf75"
+  orange         | "#f3852f"
+  lilac          | "#b097eb"
 }
 
 // `fill` refers to a pattern that patch_art.stet draws.

@@ -92,9 +92,15 @@ test "two colors that only a color-blind player would confuse are too close" {
   expect shade_of(a).is_far_from(shade_of(b)) and not Chip(:muslin, a).is_far_from(Chip(:muslin, b))
 }
 
+// The name and the code of each color.
+fn cloths() -> List<(Text, Text)> {
+  [("muslin", "{muslin}")]
+    + Dye.all.map(dye => ("{dye.name}", "{dye.color}"))
+    + Accent.all.map(accent => ("{accent.name}", "{accent.color}"))
+}
+
 test "all 78 pairs of colors are far apart with each kind of vision" {
-  codes =
-    ["{muslin}"] + Dye.all.map(dye => "{dye.color}") + Accent.all.map(accent => "{accent.color}")
+  codes = cloths().map(((_, code)) => code)
   expect codes.size == 13
   for i, a in codes {
     for b in codes[..i] {
@@ -102,5 +108,20 @@ test "all 78 pairs of colors are far apart with each kind of vision" {
       expect distance(seen_by(protanope, a), seen_by(protanope, b)) >= 0.08
       expect distance(seen_by(deuteranope, a), seen_by(deuteranope, b)) >= 0.08
     }
+  }
+}
+
+// People's keepsakes were made in these shades, and are described by these names.
+test "each color is within 0.05 of the shade that it first had" {
+  first = [
+    ("muslin", "#fbf4e2"), ("red", "#b3282d"), ("indigo", "#24479a"), ("green", "#1f6f45"),
+    ("plum", "#7b2d84"), ("cinnamon", "#96591c"), ("charcoal", "#2a292e"), ("yellow", "#f8d03f"),
+    ("pink", "#f9a3bb"), ("sky", "#7cc9ee"), ("lime", "#a3d35f"), ("orange", "#f78a3c"),
+    ("lilac", "#b39aec"),
+  ]
+
+  expect cloths().size == first.size
+  for i, (name, code) in cloths() {
+    expect name == first[i].0 and distance(parsed(code), parsed(first[i].1)) <= 0.05
   }
 }
