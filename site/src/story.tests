@@ -1,6 +1,6 @@
 import test_tabs { BoundingBox, BrowserTab, css, wait }
 import ./games { Game }
-import ./helpers { flawless }
+import ./helpers { finished, flawless, place_of, played }
 import ./music_box { Speaker }
 import ./player { Silence, open_game }
 
@@ -51,4 +51,58 @@ test "on a small phone, a mistake's words and button lie inside the card" {
   expect holds(card, tab.bounding_box(css("p", text: "They have nothing in common.")))
   expect holds(card, tab.bounding_box("Welcome the next baby"))
   expect not tab.overflows_horizontally(css("html"))
+}
+
+fn expect_cards_to_hold_their_contents(tab: BrowserTab) {
+  expect not tab.overflows_horizontally(css("html, .label, .label :is(h2, p, figure, button)"))
+  cards = tab.bounding_boxes(css(".label"))
+  for part in tab.bounding_boxes(css(".label :is(h2, p, figure, .swatch, button)")) {
+    expect cards.any(card => holds(card, part))
+  }
+}
+
+fn expect_marks_in_view(tab: BrowserTab, screen: BoundingBox, count: Int) {
+  marked = tab.bounding_boxes(css(".spot:has(.mark)"))
+  expect marked.size == count and marked.all(patch => holds(screen, patch))
+}
+
+type Touched = first | last | favorite | newest
+
+test "on a small phone, any answer fits its card and leaves its marked patches in view" {
+  set_time_limit(120s)
+  game = seeking(2, each(7, 25))
+  (tab, screen) = small_phone_showing(game)
+  expect_cards_to_hold_their_contents(tab)
+
+  // The player may have scrolled down to read the hint.
+  tab.scroll_by(css(".story"), 0.0, 200.0)
+  newest = game.quilt.size() - 1
+  place = match each(Touched.first, Touched.last, Touched.favorite, Touched.newest) {
+    :first => 0
+    :last => newest
+    :favorite => place_of(game, game.quilt.patches[newest].favorite else panic("no favorite"))
+    :newest => place_of(game, newest)
+  }
+
+  tab.click(css("#place-{place}"))
+  wait(1s)
+  expect_marks_in_view(tab, screen, if place == place_of(game, newest) { 1 } else { 2 })
+  expect_cards_to_hold_their_contents(tab)
+}
+
+test "on a small phone, the page opens with its marked patches in view" {
+  set_time_limit(120s)
+  (touches, marked) = each((List<Int>(), 3), ([0, 1, 2], 2))
+  (tab, screen) = small_phone_showing(played(1, touches))
+  wait(1s)
+  expect_marks_in_view(tab, screen, marked)
+  expect_cards_to_hold_their_contents(tab)
+}
+
+test "on a small phone, the keepsake's cards hold their contents" {
+  set_time_limit(120s)
+  (tab, _) = small_phone_showing(finished(1, 18))
+  expect_cards_to_hold_their_contents(tab)
+  tab.click(css("#place-0"))
+  expect_cards_to_hold_their_contents(tab)
 }
