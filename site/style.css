@@ -103,6 +103,7 @@ button.primary:not(:focus-visible) { outline: 1px dashed #fff9; outline-offset: 
   :root { --font-size: 1rem; }
   .label { padding: 1.15rem 1.25rem; outline-offset: -0.4rem; }
   .label h2 { font-size: 1.45em; }
+  .label button.primary { padding-inline: 0.5rem; white-space: normal; }
 }
 
 /* On a phone that's held sideways, the quilt gets nearly all of the height. */

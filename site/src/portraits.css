@@ -23,6 +23,9 @@ figcaption b { display: block; color: var(--ink); font-size: 1.15em; }
 
 @media (orientation: portrait) or (height < 32rem) {
   .portrait { grid-template-columns: 4.2rem 1fr; }
-  .mix-up { grid-template-columns: 4.6rem 4.6rem 1fr; gap: 0.9rem; }
-  .mix-up > p { grid-column: auto; text-align: start; }
+
+  /* The words go beside the patches if there's room, and otherwise below. */
+  .mix-up { display: flex; flex-wrap: wrap; gap: 0.3rem 0.9rem; }
+  .mix-up > figure { width: 4.6rem; }
+  .mix-up > p { flex: 1 5rem; text-align: start; }
 }

@@ -8,6 +8,14 @@ import ./wording
 pub view Story(game: Game) {
   live newest = game.quilt.size() - 1
 
+  // The browser scrolls to the button as it takes the focus. If the screen is too small for both,
+  // the marked patches matter more.
+  task keep_quilt_in_view {
+    run while game.phase != :seeking
+
+    Window.scroll_into_view("quilt")
+  }
+
   <section class="story label">
     <div aria-live="polite">
       <p class="eyebrow">

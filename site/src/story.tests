@@ -88,6 +88,10 @@ test "on a small phone, any answer fits its card and leaves its marked patches i
   wait(1s)
   expect_marks_in_view(tab, screen, if place == place_of(game, newest) { 1 } else { 2 })
   expect_cards_to_hold_their_contents(tab)
+
+  tab.click("Welcome the next baby")
+  wait(2s)
+  expect tab.bounding_boxes(css(".spot")).all(patch => holds(screen, patch))
 }
 
 test "on a small phone, the page opens with its marked patches in view" {
