@@ -256,3 +256,13 @@ test "500 keepsakes fill 42 pages" {
   expect tab.is_visible("Page 1 of 42")
   expect tab.texts(css("dialog li b")) == surnames([1, 2, 3, 4, 5, 6, 7, 8, 9, 10, 11, 12])
 }
+
+test "a damaged record costs only itself, and the chest's text is set aside" {
+  damaged =
+    `{"quilts":[{"seed":1,"touches":[-1]},{"seed":2,"touches":[3,0,0,0],"has_gone_on":true}]}`
+  tab = open_with_chest(damaged)
+  expect chest_sizes(tab) == ["7 patches"]
+  see_keepsake_and_reload(tab)
+  expect chest_sizes(tab) == ["6 patches", "7 patches"]
+  expect tab.stored(:local, "chest.unread") == damaged
+}
