@@ -266,3 +266,74 @@ test "a damaged record costs only itself, and the chest's text is set aside" {
   expect chest_sizes(tab) == ["6 patches", "7 patches"]
   expect tab.stored(:local, "chest.unread") == damaged
 }
+
+// Two sound keepsakes, of 7 and 8 patches, with this before, between or after them.
+fn chest_with(damaged: Str, at: Int) -> Text {
+  var records = [7, 8].map(size => json.encode(finished_record(size, size)))
+  records.insert(at, damaged)
+  "\{\"quilts\":[{records.join(",")}]}"
+}
+
+test "whatever is wrong with a record, and wherever it is, the others are kept" {
+  set_time_limit(120s)
+  damaged: Text = each(
+    "null",
+    "7",
+    `"quilt"`,
+    "[]",
+    `{}`,
+    `{"seed":"1"}`,
+    `{"seed":1.5}`,
+    `{"seed":1e999}`,
+    `{"seed":99999999999999999999}`,
+    `{"seed":1,"seed":2}`,
+    `{"seed":1,"touches":{}}`,
+    `{"seed":1,"touches":[0,null,0]}`,
+    `{"seed":1,"has_gone_on":1}`,
+    `{"seed":"\ud800"}`,
+    "[".repeat(300) + "]".repeat(300),
+  )
+  text = chest_with(damaged, each(0..3))
+  tab = open_with_chest(text)
+  expect chest_sizes(tab) == ["7 patches", "8 patches"] and tab.stored(:local, "chest") == text
+  see_keepsake_and_reload(tab)
+  expect saved_seeds(tab) == [13, 7, 8] and tab.stored(:local, "chest.unread") == text
+}
+
+test "however damage arrives, and if storage is full, the sound records are kept" {
+  set_time_limit(120s)
+  text = chest_with(`{"seed":1,"touches":[-1]}`, 1)
+  tab = open_with_chest(
+    each("", "nonsense", chest_of(1, 6), chest_with("null", 0).replace("7,", "70,"))
+  )
+  tab.store(:local, "chest", text, is_heard: each(true, false))
+  is_full = each(false, true)
+  tab.set_storage_full(is_full)
+  tab.click("See the keepsake")
+  wait(2s)
+  expect chest_sizes(tab) == ["6 patches", "7 patches", "8 patches"]
+  if is_full {
+    expect tab.count(role(:alert)) == 1 and tab.stored(:local, "chest") == text
+  }
+
+  tab.set_storage_full(false)
+  tab.click("Begin a new quilt")
+  expect saved_seeds(tab) == [13, 7, 8] and tab.stored(:local, "chest.unread") == text
+}
+
+test "an open chest shows the sound records of whatever another tab saves" {
+  tab = open_with_chest("nonsense")
+  tab.click("Cedar chest")
+  tab.hide()
+  tab.store(:local, "chest", chest_with("null", 0), is_heard: each(true, false))
+  tab.show()
+  expect tab.texts(css("dialog small")) == ["7 patches", "8 patches"]
+}
+
+test "text that isn't a list of quilts is set aside whole, and the chest starts again" {
+  text: Text = each("nonsense", "[]", `{"quilts":7}`, chest_of(2, 7).replace("}]}", "}]"))
+  tab = open_with_chest(text)
+  expect chest_sizes(tab) == []
+  see_keepsake_and_reload(tab)
+  expect saved_seeds(tab) == [13] and tab.stored(:local, "chest.unread") == text
+}
