@@ -9,6 +9,15 @@ const page_size = 12
 pub data Chest { quilts: List<Record> = [] }
 pub Chest is Json
 
+// A chest whose records haven't been read yet.
+data Bundle is Json { quilts: List<json.RawJson> = [] }
+
+// Leaves out the records that are malformed. Returns none if the text isn't a list of quilts at all.
+pub fn salvage(text: Str) -> Chest? {
+  bundle = try json.try_decode<Bundle>(text)
+  Chest { quilts: bundle.quilts.filter_map(quilt => json.try_decode<Record>(quilt.text())) }
+}
+
 // The records that can be taken out as finished games.
 fn Chest.keepsakes(self) -> List<Record> {
   claim result == @quilts.filter(record => is_ended(record))

@@ -337,3 +337,14 @@ test "text that isn't a list of quilts is set aside whole, and the chest starts 
   see_keepsake_and_reload(tab)
   expect saved_seeds(tab) == [13] and tab.stored(:local, "chest.unread") == text
 }
+
+test "a tab whose chest is overwritten with nonsense saves again the keepsakes that it has" {
+  tab = open_with_chest(chest_of(2, 7))
+  tab.click("See the keepsake")
+  wait(2s)
+  tab.store(:local, "chest", "nonsense", is_heard: each(true, false))
+  tab.click("Begin a new quilt")
+  tab.store(:local, "game", json.encode(finished_record(14, 6)))
+  tab.click("Begin a new quilt")
+  expect saved_seeds(tab) == [14, 13, 1, 2] and tab.stored(:local, "chest.unread") == "nonsense"
+}

@@ -3,7 +3,7 @@ import storage
 import ./music_box
 import ./preferences
 import ./records { Record, record_of }
-import ./chests { Chest }
+import ./chests { Chest, salvage }
 import ./families { Family }
 import ./games { Game, mistakes_allowed }
 
@@ -13,9 +13,15 @@ const spreading_time = 600ms
 live saved = storage.slot<Record?>("game", none, on.outside_change: follow_other_tab())
 live saved_chest = storage.slot("chest", Chest {})
 
+// One malformed record makes `saved_chest` unreadable, so that it won't save until it has set the
+// text aside. Meanwhile the sound records are read through `salvaged`, which never saves. After a
+// failed save, `saved_chest` has them in memory.
+live salvaged = storage.slot("chest", Chest {}, from_text: salvage)
+live is_salvaging = @saved_chest.is_unreadable and not @saved_chest.has_failed
+
 pub var game = @saved.value?.replay() else new_game()
 pub live family = Family(@game.quilt.seed)
-pub live chest = @saved_chest.value
+pub live chest = if @is_salvaging { @salvaged.value } else { @saved_chest.value }
 
 // After its third mistake a quilt is on its way to the chest, and can't be thrown away.
 pub live can_unpick = @game.phase is :seeking | :answered and @game.mistakes() < mistakes_allowed
@@ -71,8 +77,11 @@ pub fn show(take keepsake: Game) {
 pub fn put_away() { @taken_out = none }
 
 fn keep_in_chest() {
+  read_chest_again()
   record = record_of(@game)
+  sound: Chest? = if @is_salvaging { @salvaged.value } else { none }
   @saved_chest.change(it => {
+    if sound is some(records) { it = records }
     it.tidy()
     it.keep(record)
   })
@@ -97,8 +106,13 @@ task catch_up {
   loop {
     await Window.wait_for(["visibilitychange"])
     @saved.read_again()
-    @saved_chest.read_again()
+    read_chest_again()
   }
+}
+
+fn read_chest_again() {
+  @saved_chest.read_again()
+  @salvaged.read_again()
 }
 
 // A frozen tab's timers can run again before it's shown, and so before it has caught up.
