@@ -1,5 +1,5 @@
 import test_tabs { css, open_tab, wait }
-import ./helpers { flawless, played }
+import ./helpers { flawless, place_of, played }
 import ./music_box { Speaker }
 import ./player { Silence, headline, next_birth, open_game, patches, tally, touch }
 
@@ -107,4 +107,17 @@ test "the hint is that of the newcomer's generation, at both ends of each" {
 test "the tally has a cross for a mistake, and none for the two that are left" {
   tab = open_game(played(1, [0]))
   expect tab.count(css(".cross")) == 3 and tab.count(css(".cross svg")) == 1
+}
+
+test "a burst of three or four clicks only answers, and a later click goes on" {
+  var game = flawless(11, 14)
+  game.go_on()
+  tab = open_game(game)
+  jamal = css("#place-{place_of(game, 17)}")
+  for _ in 0..each(3, 4) { tab.click(jamal) }
+  wait(2s)
+  expect headline(tab) == "Yes, that’s Jamal’s" and tally(tab) == ["18", "15", "0 of 3"]
+  tab.click(jamal)
+  wait(2s)
+  expect headline(tab) == "Zoe is born"
 }
