@@ -121,3 +121,20 @@ test "a burst of three or four clicks only answers, and a later click goes on" {
   wait(2s)
   expect headline(tab) == "Zoe is born"
 }
+
+test "a burst only answers, however long it lasts and whichever patch it begins on" {
+  set_time_limit(120s)
+  var game = Game(1)
+  game.go_on()
+  tab = open_game(game)
+  (first, found, mistakes) = each((3, "1", "0 of 3"), (0, "0", "1 of 3"))
+  tab.click(css("#place-{place_of(game, first)}"))
+  gap = each(0ms, 150ms, 450ms)
+  for _ in 0..each(1, 2, 12) {
+    wait(gap)
+    tab.click(css("#place-{place_of(game, 3)}"))
+  }
+
+  wait(2s)
+  expect tally(tab) == ["4", found, mistakes]
+}
