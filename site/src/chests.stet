@@ -12,7 +12,7 @@ pub Chest is Json
 // A chest whose records haven't been read yet.
 data Bundle is Json { quilts: List<json.RawJson> = [] }
 
-// Leaves out the records that are malformed. Returns none if the text isn't a list of quilts at all.
+// Leaves out the malformed records. Returns none if the text isn't a list of quilts at all.
 pub fn salvage(text: Str) -> Chest? {
   bundle = try json.try_decode<Bundle>(text)
   Chest { quilts: bundle.quilts.filter_map(quilt => json.try_decode<Record>(quilt.text())) }

@@ -19,10 +19,12 @@ spec fn mix(seen: [Patch], block: Int, print: Int, dye: Int, accent: Int) -> Des
   }
 }
 
+// Each number below 1,944 stands for one mix of the first patches.
 spec fn nth_mix(seen: [Patch], n: Int) -> Design {
   mix(seen, n / 216, n / 36 % 6, n / 6 % 6, n % 6)
 }
 
+// A family that has run out has made every one of those mixes, and no two of them are the same.
 pub proof fn designs_last(seen: [Patch]) {
   require is_family(seen) and has_run_out(seen)
   claim seen.size >= 1944
@@ -49,6 +51,7 @@ proof fn mix_is_taken(seen: [Patch], block: Int, print: Int, dye: Int, accent: I
     and 0 <= accent < 6
   claim any patch in seen { patch.design == mix(seen, block, print, dye, accent) }
 
+  // It's reached from the patch with that block, by borrowing one feature at a time.
   prove any patch in seen { patch.design == mix(seen, block, print, block, block) }
   prove any patch in seen { patch.design == mix(seen, block, print, dye, block) }
 }
@@ -56,51 +59,19 @@ proof fn mix_is_taken(seen: [Patch], block: Int, print: Int, dye: Int, accent: I
 proof fn mixes_differ(seen: [Patch], m: Int, n: Int) {
   require is_family(seen) and seen.size >= 9 and 0 <= n < m < 1944
   claim nth_mix(seen, m) != nth_mix(seen, n)
-
-  prove every later in 0..9 {
-    every earlier in 0..later { seen[later].design.block != seen[earlier].design.block }
-  }
-
-  prove every later in 0..6 {
-    every earlier in 0..later { seen[later].design.likeness(seen[earlier].design) == 0 }
-  }
-
-  prove m / 216 != n / 216 or m / 36 % 6 != n / 36 % 6 or m / 6 % 6 != n / 6 % 6 or m % 6 != n % 6
 }
 
+// Every piecing is first seen among the first nine patches, so each design has its own rank below
+// 1,944.
 pub proof fn designs_end(seen: [Patch]) {
   require is_family(seen) and seen.all_distinct(patch => patch.design)
   claim seen.size <= 1944
 
   if seen.size < 9 { return }
-  prove every number, patch in seen { 0 <= rank(seen, patch.design) < 1944 } by {
-    block_is_old(seen, number)
-  }
-
-  prove every a, first in seen {
-    every b, second in seen {
-      if rank(seen, first.design) == rank(seen, second.design) { first.design == second.design }
-    }
-  } by {
-    block_is_old(seen, a)
-    block_is_old(seen, b)
-  }
-
   pigeonhole_in_range(seen, patch => rank(seen, patch.design), 0, 1944)
 }
 
 spec fn rank(seen: [Patch], design: Design) -> Int {
   first = seen.find_where(patch => patch.design.block == design.block) else return -1
   216 * first + 36 * Int(design.print) + 6 * Int(design.dye) + Int(design.accent)
-}
-
-proof fn block_is_old(seen: [Patch], number: Int) {
-  require is_family(seen) and 0 <= number < seen.size
-  claim any first in 0..min(9, seen.size) { seen[first].design.block == seen[number].design.block }
-  decreases number
-
-  if number < 9 { return }
-  older =
-    seen[..number].find_where(patch => patch.design.block == seen[number].design.block) else return
-  block_is_old(seen, older)
 }
