@@ -1,5 +1,5 @@
 import test_tabs { css, open_tab }
-import ./helpers { fooled_by_twins }
+import ./helpers { finished, fooled_by_twins }
 import ./music_box { Speaker }
 import ./player { Silence, finish, open_game, patches, sample_game, tally }
 
@@ -75,4 +75,14 @@ test "the keepsake says how each twin differs from the patch that it was confuse
   expect tab.texts(css(".history")) == ["Familiar for 1 round. Passed over for Silas’s."]
   tab.click("Silas’s patch")
   expect tab.texts(css(".history")) == ["Familiar for 9 rounds. Taken for Nina’s."]
+}
+
+test "a mix-up shows the newcomer's favorite, if it has one" {
+  tab = open_game(finished(11, 20))
+  expect tab.count(css(".mix-ups .favorite")) == 3
+  expect tab.texts(css(".mix-ups li:first-child .favorite p"))
+    == ["Jamal’s borrows its piecing, print and main color from Ada’s."]
+  expect tab.name_of(css(".mix-ups li:first-child .favorite .swatch"))
+    == "Schoolhouse in plum rings with sky"
+  expect open_game(finished(12, 6)).count(css(".favorite")) == 0
 }

@@ -21,6 +21,14 @@ figure { margin: 0; }
 figcaption { margin-top: 0.45rem; color: var(--faded-ink); font-size: 0.85em; line-height: 1.2; }
 figcaption b { display: block; color: var(--ink); font-size: 1.15em; }
 
+.favorite {
+  display: grid;
+  grid-template-columns: 2.8rem 1fr;
+  align-items: center;
+  gap: 0.7rem;
+  font-size: 0.93em;
+}
+
 @media (orientation: portrait) or (height < 32rem) {
   .portrait { grid-template-columns: 4.2rem 1fr; }
 

@@ -16,7 +16,7 @@ pub view Portrait(quilt: Quilt, number: Size) {
   </div>
 }
 
-// The two patches of a wrong guess, side by side and the same way up.
+// The two patches of a wrong guess, side by side and the same way up, and then the newest's favorite.
 pub view MixUp(quilt: Quilt, guess: Guess) {
   live family = Family(quilt.seed)
   live touched = quilt.patches[guess.touched].design
@@ -33,4 +33,13 @@ pub view MixUp(quilt: Quilt, guess: Guess) {
     </figure>
     <p>{wording.comparison(@touched, @newest)}</p>
   </div>
+  if quilt.patches[guess.newest].favorite is some(favorite) {
+    <div class="favorite">
+      <Swatch design={quilt.patches[favorite].design}/>
+      <p>
+        "{@family.name(guess.newest)}’s "
+        "{wording.borrowing(quilt.patches, guess.newest, favorite, @family)}."
+      </p>
+    </div>
+  }
 }

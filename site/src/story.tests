@@ -110,3 +110,18 @@ test "on a small phone, the keepsake's cards hold their contents" {
   tab.click(css("#place-0"))
   expect_cards_to_hold_their_contents(tab)
 }
+
+test "a mistake shows the favorite that the newcomer borrows from" {
+  tab = open_game(seeking(11, 18))
+  tab.click(css("#place-0"))
+  expect tab.texts(css(".mix-up > p, .favorite p")) == [
+    "They have nothing in common.",
+    "Jamal’s borrows its piecing, print and main color from Ada’s.",
+  ]
+  expect tab.name_of(css(".favorite .swatch")) == "Schoolhouse in plum rings with sky"
+}
+
+test "missing a newcomer that has no favorite shows none" {
+  tab = open_game(played(11, [0]))
+  expect tab.texts(css(".mix-up .newest b")) == ["Edith"] and tab.count(css(".favorite")) == 0
+}

@@ -31,10 +31,15 @@ pub fn comparison(a: Design, b: Design) -> Text {
 }
 
 pub fn origin(patches: [Patch], number: Size, family: Family) -> Text {
-  patch = patches[number]
-  favorite = patch.favorite else return "It was cut from all new cloth."
-  borrowed = features_where(feature => patch.design.shares(feature, patches[favorite].design))
-  "It borrows its {borrowed} from {family.name(favorite)}’s."
+  favorite = patches[number].favorite else return "It was cut from all new cloth."
+  "It {borrowing(patches, number, favorite, family)}."
+}
+
+// The rest of a sentence that begins with the patch.
+pub fn borrowing(patches: [Patch], number: Size, favorite: Size, family: Family) -> Text {
+  design = patches[number].design
+  borrowed = features_where(feature => design.shares(feature, patches[favorite].design))
+  "borrows its {borrowed} from {family.name(favorite)}’s"
 }
 
 pub fn rounds(count: Int) -> Text { count.with_noun("round", "rounds") }
