@@ -1,5 +1,6 @@
 // The cedar chest, where finished quilts are kept.
 import json { Json }
+import ./friends { admit }
 import ./games { Game }
 import ./records { Record, is_ended }
 
@@ -52,14 +53,37 @@ pub fn Chest.tidy(edit self) {
   @quilts = @keepsakes()
 }
 
-pub fn Chest.keep(edit self, quilt: Record) {
-  // No quilt is turned away, and none is given up.
-  claim @quilts.has(quilt)
-  claim every kept in old @quilts { @quilts.has(kept) }
+// Where this game is kept, whoever has joined it.
+fn Chest.place_of(self, quilt: Record) -> Size? {
+  @quilts.find_last_where(kept => kept.is_same_game(quilt))
+}
 
+// A quilt that's in the chest already keeps its place, and gains any friends that it lacked.
+pub fn Chest.keep(edit self, quilt: Record) {
+  // No quilt is turned away, and none is given up. Nor is a friend.
+  claim any kept in @quilts { holds_all_of(kept, quilt) }
+  claim every earlier in old @quilts {
+    any kept in @quilts { holds_all_of(kept, earlier) }
+  }
+
+  // None is doubled or moved, and no other game is changed.
   spec before = old @quilts
-  claim if before.has(quilt) { @quilts == before } else { @quilts == [quilt] + before }
+  claim if before.any(kept => kept.is_same_game(quilt)) {
+    @quilts.size == before.size and every i, kept in @quilts {
+      holds_all_of(kept, before[i]) and (kept == before[i] or kept.is_same_game(quilt))
+    }
+  } else {
+    @quilts == [quilt] + before
+  }
 
   // Two tabs can finish the same game.
-  if not @quilts.has(quilt) { @quilts.insert(0, quilt) }
+  place = @place_of(quilt) else return @quilts.insert(0, quilt)
+  for friend in quilt.friends { admit(edit @quilts[place].friends, friend) }
+}
+
+spec fn holds_all_of(kept: Record, quilt: Record) -> Bool {
+  kept.seed == quilt.seed
+    and kept.touches == quilt.touches
+    and kept.has_gone_on == quilt.has_gone_on
+    and every friend in quilt.friends { kept.friends.has(friend) or not friend.is_sound() }
 }

@@ -1,4 +1,4 @@
-import ./helpers { finished_record }
+import ./helpers { ann, bo, cy, finished_record }
 
 test "the chest keeps every quilt, latest first, and takes no quilt twice" {
   var chest = Chest {}
@@ -19,4 +19,11 @@ test "a record that isn't a keepsake takes no place on a page" {
   }
 
   expect List.filled_by(chest.page_count(), number => Int(chest.page(number).size)) == sizes
+}
+
+test "a quilt that's kept again stays in its place, with the friends of both copies" {
+  (latest, quilt) = (finished_record(1, 6), finished_record(11, 6))
+  var chest = Chest { quilts: [latest, Record { ..quilt, friends: [bo, ann] }] }
+  chest.keep(Record { ..quilt, friends: [cy, bo] })
+  expect chest.quilts == [latest, Record { ..quilt, friends: [bo, ann, cy] }]
 }

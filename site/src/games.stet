@@ -1,4 +1,5 @@
 // One game, from the heirloom patches to the third mistake.
+import ./friends { Friend, admit }
 import ./newcomers { has_run_out }
 import ./quilts { Quilt }
 
@@ -12,10 +13,12 @@ pub data Guess { newest: Size, touched: Size }
 
 pub fn Guess.is_wrong(self) -> Bool { @touched != @newest }
 
+// The `friends` have played the same quilt, and are in the order that they joined.
 pub type Game {
   pub readonly quilt: Quilt,
   pub readonly phase: Phase,
   pub readonly guesses: List<Guess>,
+  pub readonly friends: List<Friend>,
 }
   // Each patch after the heirlooms gets one guess, which is a patch that was on the quilt then.
   claim @quilt.patches.size == 3 + @guesses.size + (if @phase == :seeking { 1 } else { 0 })
@@ -29,6 +32,9 @@ pub type Game {
   // Nobody is stopped sooner while there's a patch to make.
   claim if @phase == :finished { wrong_guesses(@guesses) == 3 or has_run_out(@quilt.patches) }
   claim if @phase == :finished { wrong_guesses(@guesses) == 3 or @quilt.patches.size == 1944 }
+  // Each friend has a name and a finished game, and has joined once.
+  claim every friend in @friends { friend.is_sound() }
+  claim @friends.all_distinct(friend => friend)
 
 // The claims spell out their own numbers and tests, so that a slip in the code can't change them.
 pub spec fn are_rounds(guesses: [Guess]) -> Bool {
@@ -40,7 +46,7 @@ pub spec fn wrong_guesses(guesses: [Guess]) -> Int {
 }
 
 pub fn Game.new(seed: Int) -> Game {
-  claim result.quilt.seed == seed and result.phase == :opening
+  claim result.quilt.seed == seed and result.phase == :opening and result.friends.is_empty()
 
   var quilt = Quilt(seed)
   for number in 0..heirlooms {
@@ -49,7 +55,7 @@ pub fn Game.new(seed: Int) -> Game {
     if not quilt.grow() { panic("there are designs enough for the heirlooms") }
   }
 
-  Game { quilt, phase: :opening, guesses: [] }
+  Game { quilt, phase: :opening, guesses: [], friends: [] }
 }
 
 pub fn Game.mistakes(self) -> Int {
@@ -68,7 +74,7 @@ pub fn Game.found(self) -> Int {
 pub fn Game.touch(edit self, place: Size) {
   spec counts = old @phase == :seeking and place < old @quilt.patches.size
   spec newest = old @quilt.patches.size - 1
-  claim identical(@quilt, old @quilt)
+  claim identical(@quilt, old @quilt) and @friends == old @friends
   claim if counts { @phase == :answered } else { identical(self, old self) }
 
   // The earlier guesses are kept, and the new one is the patch that was touched.
@@ -94,7 +100,7 @@ pub fn Game.touch(edit self, place: Size) {
 // Goes on to the next birth, or else to the keepsake. A round can't be skipped.
 pub fn Game.go_on(edit self) {
   spec is_between_rounds = old @phase == :opening or old @phase == :answered
-  claim @guesses == old @guesses and @quilt.seed == old @quilt.seed
+  claim @guesses == old @guesses and @quilt.seed == old @quilt.seed and @friends == old @friends
   claim if not is_between_rounds { identical(self, old self) }
   claim if is_between_rounds {
     (@phase == :finished) == (wrong_guesses(@guesses) == 3 or old @quilt.patches.size == 1944)
@@ -108,4 +114,16 @@ pub fn Game.go_on(edit self) {
   if @phase == :seeking or @phase == :finished { return }
   has_grown = @mistakes() < mistakes_allowed and @quilt.grow()
   @phase = if has_grown { :seeking } else { :finished }
+}
+
+pub fn Game.join(edit self, friend: Friend) {
+  // A friend changes no patch, place or guess.
+  claim identical(@quilt, old @quilt) and @guesses == old @guesses and @phase == old @phase
+  claim if friend.is_sound() and not (old @friends).has(friend) {
+    @friends == old @friends + [friend]
+  } else {
+    @friends == old @friends
+  }
+
+  admit(edit @friends, friend)
 }

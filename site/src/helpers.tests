@@ -1,3 +1,4 @@
+import ./friends { Friend }
 import ./games { Game }
 import ./records { Record }
 
@@ -51,4 +52,15 @@ pub fn finished_record(seed: Int, size: Int) -> Record {
   touches: List<Size> =
     List.filled_by(size - 3, round => if round < size - 6 { round + 3 } else { 0 })
   Record { seed, touches, has_gone_on: true }
+}
+
+// Four players of seed 11, who found 5, 7, 5 and 0 newcomers.
+pub const ann = Friend { name: "Ann", touches: [3, 4, 5, 1, 7, 0, 9, 2] }
+pub const bo = Friend { name: "Bo", touches: [3, 0, 5, 6, 7, 8, 9, 10, 4, 6] }
+pub const cy = Friend { name: "Cy", touches: [3, 4, 1, 6, 7, 8, 1, 4] }
+pub const dee = Friend { name: "Dee", touches: [0, 0, 0] }
+
+pub fn joined(take game: Game, friends: [Friend]) -> Game {
+  for friend in friends { game.join(friend) }
+  game
 }

@@ -1,12 +1,24 @@
 // A game as it's saved. It's restored by playing it again, so whatever is in storage, a restored
 // game keeps every rule.
 import json { Json }
+import ./friends { Friend }
 import ./games { Game, heirlooms, mistakes_allowed, wrong_guesses }
 import ./repertoire { most_patches }
 
 // `has_gone_on` says that the player has left the answer to the last of their `touches`.
-pub data Record { seed: Int, touches: List<Size> = [], has_gone_on: Bool = false }
+pub data Record {
+  seed: Int,
+  touches: List<Size> = [],
+  has_gone_on: Bool = false,
+  friends: List<Friend> = [],
+}
+
 pub Record is Json
+
+// The two are at the same point of the same game, whoever has joined them.
+pub fn Record.is_same_game(self, other: Record) -> Bool {
+  @seed == other.seed and @touches == other.touches and @has_gone_on == other.has_gone_on
+}
 
 spec fn is_record_of(record: Record, game: Game) -> Bool {
   record.seed == game.quilt.seed
@@ -36,7 +48,7 @@ pub spec fn is_ended(record: Record) -> Bool {
 }
 
 pub fn record_of(game: Game) -> Record {
-  claim is_record_of(result, game)
+  claim is_record_of(result, game) and result.friends == game.friends
   claim result.has_gone_on == (game.phase is :seeking | :finished)
 
   // With the claim on `keepsake`, this says that a finished game can always be taken out again.
@@ -50,6 +62,7 @@ pub fn record_of(game: Game) -> Record {
     seed: game.quilt.seed,
     touches: game.guesses.map(guess => guess.touched),
     has_gone_on: game.phase == :seeking or game.phase == :finished,
+    friends: game.friends,
   }
 }
 
@@ -60,6 +73,12 @@ pub fn Record.replay(self) -> Game? {
   // A reload takes back no guess, and adds none.
   claim if result is some(game) { is_record_of(self, game) }
   claim if result is some(game) { @has_gone_on == (game.phase is :seeking | :finished) }
+
+  // It loses no friend whose game is sound, and adds none.
+  claim if result is some(game) {
+    (every friend in @friends { game.friends.has(friend) == friend.is_sound() })
+      and every friend in game.friends { @friends.has(friend) }
+  }
 
   var game = Game(@seed)
   for round, number in @touches {
@@ -72,6 +91,7 @@ pub fn Record.replay(self) -> Game? {
   }
 
   if @has_gone_on { game.go_on() }
+  for friend in @friends { game.join(friend) }
   game
 }
 

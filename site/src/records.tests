@@ -1,5 +1,5 @@
 import ./families { Family }
-import ./helpers { flawless, played }
+import ./helpers { ann, bo, flawless, joined, played }
 import ./sewing
 
 test "a game comes back just as it was, at every step" (
@@ -14,6 +14,16 @@ test "a game comes back just as it was, at every step" (
     expect record_of(game).replay() == game
     game.touch(Int(place) % game.quilt.size())
   }
+}
+
+test "friends come back in the order that they joined" {
+  game = joined(played(11, [3, 0]), [bo, ann, bo])
+  expect game.friends == [bo, ann] and record_of(game).replay() == game
+}
+
+test "a friend whose game is impossible costs only themselves" {
+  record = Record { seed: 11, touches: [3], friends: [Friend { ..ann, touches: [99] }, bo] }
+  expect record.replay() == joined(played(11, [3]), [bo])
 }
 
 test "a record of an impossible game is refused" {
