@@ -82,6 +82,10 @@ h1, h2, h3 { font-weight: 400; letter-spacing: 0; }
 dialog { background: var(--linen); color: var(--ink); }
 .label h2, dialog h2 { font-size: 1.7em; font-style: italic; line-height: 1.15; }
 dialog.confirm h2 { margin-bottom: 0.5rem; }
+
+/* A friend's name is shown as it was typed, and may be wider than a phone's card. */
+bdi { white-space: pre-wrap; overflow-wrap: anywhere; }
+
 .hint { color: var(--faded-ink); font-style: italic; }
 
 .eyebrow {

@@ -1,7 +1,9 @@
 .tally {
   grid-area: tally;
   display: flex;
+  flex-wrap: wrap;
   justify-content: space-between;
+  column-gap: 0.8rem;
   align-self: end;
   margin: 0;
   padding-inline: 0.6rem;
@@ -24,8 +26,13 @@ dd { margin: 0; color: var(--linen); font-size: 1.7em; line-height: 1.3; }
 
 .stitched { border-color: #fff8; background: var(--thread); color: #fff; rotate: -6deg; }
 
+/* The quilt stays still when an answer makes the card taller than the screen. */
+@media (orientation: landscape) and (height >= 32rem) {
+  .play > :global(.wall) { max-height: calc(100svh - 5rem); }
+}
+
 @media (orientation: portrait) or (height < 32rem) {
-  .tally { flex-wrap: wrap; column-gap: 0.3rem; padding-inline: 0; }
+  .tally { column-gap: 0.3rem; padding-inline: 0; }
   .tally > div { display: flex; align-items: center; gap: 0.4rem; }
   dt { font-size: 0.65rem; letter-spacing: 0.06em; }
   dd { font-size: 1.25em; }

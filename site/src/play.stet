@@ -2,6 +2,7 @@
 import icons { Icon }
 import ./board { Board }
 import ./games { Game, mistakes_allowed }
+import ./scores { to_beat }
 import ./story { Story }
 
 pub view Play(game: Game) {
@@ -17,6 +18,7 @@ view Tally(game: Game) {
   <dl class="tally">
     <div><dt>"Patches"</dt><dd>{game.quilt.size()}</dd></div>
     <div><dt>"Found"</dt><dd>{game.found()}</dd></div>
+    if to_beat(game) is some(most) { <div><dt>"To beat"</dt><dd>{most}</dd></div> }
     <div>
       <dt>"Mistakes"</dt>
       <dd class="mistakes">

@@ -1,5 +1,6 @@
 import test_tabs { css, open_tab, wait }
-import ./helpers { flawless, place_of, played }
+import ./friends { Friend }
+import ./helpers { ann, bo, dee, flawless, joined, place_of, played }
 import ./music_box { Speaker }
 import ./player { Silence, headline, next_birth, open_game, patches, tally, touch }
 
@@ -137,4 +138,39 @@ test "a burst only answers, however long it lasts and whichever patch it begins 
 
   wait(2s)
   expect tally(tab) == ["4", found, mistakes]
+}
+
+test "the score to beat is the best friend's, even if that's nothing" {
+  (count, most) = each((1, "0"), (3, "7"))
+  tab = open_game(joined(played(11, [3]), [dee, bo, ann][..count]))
+  expect tab.texts(css(".tally dt")) == ["Patches", "Found", "To beat", "Mistakes"]
+  expect tally(tab) == ["4", "1", most, "0 of 3"]
+}
+
+test "each answer says what each friend did, and the next search doesn't" {
+  tab = open_game(joined(Game(11), [ann, dee]))
+  for round in 0..4 {
+    newest = next_birth(tab)
+    expect tab.count(css(".report")) == 0
+    touch(tab, newest)
+    expect tab.texts(css(".report"))
+      == if round < 3 {
+        ["Ann found it.", "Dee took Clara’s for it."]
+      } else {
+        ["Ann took Flora’s for it.", "Dee’s quilt was already finished."]
+      }
+  }
+}
+
+test "friends whose guesses differ only in rounds to come can't be told apart" {
+  screens = [ann.touches, [3, 4, 5, 6, 7, 0, 0, 0]].map(touches => {
+    tab = open_game(joined(played(11, [3, 4, 5]), [Friend { ..ann, touches }]))
+    answer = tab.screen()
+    _ = next_birth(tab)
+    both = answer + tab.screen()
+    tab.close()
+    both
+  })
+
+  expect screens[0] == screens[1] and screens[0].contains("Ann found it.")
 }

@@ -2,6 +2,7 @@
 import ./games { Game, heirlooms, mistakes_allowed }
 import ./newcomers { generation_of }
 import ./portraits { MixUp, Portrait }
+import ./scores { reports }
 import ./session
 import ./wording
 
@@ -33,6 +34,11 @@ pub view Story(game: Game) {
         } else {
           <Portrait quilt={game.quilt} number={guess.newest}/>
         }
+      }
+      for i, report in reports(game) key i {
+        <p class="report">
+          <bdi>{report.name}</bdi>{wording.outcome(report.outcome, session.family)}
+        </p>
       }
     </div>
     if game.phase != :seeking {

@@ -1,6 +1,7 @@
 import test_tabs { BoundingBox, BrowserTab, css, wait }
+import ./friends { Friend }
 import ./games { Game }
-import ./helpers { finished, flawless, place_of, played }
+import ./helpers { ann, bo, finished, flawless, joined, place_of, played }
 import ./music_box { Speaker }
 import ./player { Silence, open_game }
 
@@ -124,4 +125,29 @@ test "a mistake shows the favorite that the newcomer borrows from" {
 test "missing a newcomer that has no favorite shows none" {
   tab = open_game(played(11, [0]))
   expect tab.texts(css(".mix-up .newest b")) == ["Edith"] and tab.count(css(".favorite")) == 0
+}
+
+test "on a small phone, friends fit the card and leave the marked patches in view" {
+  set_time_limit(120s)
+  name: Text = each("Ann", "W".repeat(20))
+  (tab, screen) = small_phone_showing(joined(seeking(11, 18), [Friend { ..ann, name }, bo]))
+  tab.click(css("#place-0"))
+  wait(1s)
+  expect tab.count(css(".favorite, .report")) == 3
+  expect_marks_in_view(tab, screen, 2)
+  expect_cards_to_hold_their_contents(tab)
+  expect not tab.overflows_horizontally(css(".tally"))
+}
+
+test "the quilt stays still when an answer makes the card taller than the window" {
+  set_time_limit(120s)
+  tab = open_game(joined(seeking(11, 18), [ann, bo]))
+  tab.resize(700, 560)
+  before = tab.bounding_box(css("#quilt"))
+  tab.click(css("#place-0"))
+  wait(1s)
+  tab.scroll_by(css("#quilt"), 0.0, -1000.0)
+  wait(1s)
+  expect tab.bounding_box(css(".story")).height > 560.0
+  expect tab.bounding_box(css("#quilt")) == before
 }

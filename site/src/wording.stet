@@ -4,6 +4,7 @@ import ./families { Family }
 import ./games { Game, Guess }
 import ./memories { mix_ups, rounds_familiar }
 import ./newcomers { Generation, Patch }
+import ./scores { Outcome }
 
 pub table hint(generation: Generation) -> Str {
   :first  => "Everything about it is new."
@@ -40,6 +41,15 @@ pub fn borrowing(patches: [Patch], number: Size, favorite: Size, family: Family)
   design = patches[number].design
   borrowed = features_where(feature => design.shares(feature, patches[favorite].design))
   "borrows its {borrowed} from {family.name(favorite)}’s"
+}
+
+// The rest of a sentence that begins with a friend's name.
+pub fn outcome(what: Outcome, family: Family) -> Text {
+  match what {
+    :found => " found it."
+    :mistook(number) => " took {family.name(number)}’s for it."
+    :had_finished => "’s quilt was already finished."
+  }
 }
 
 pub fn rounds(count: Int) -> Text { count.with_noun("round", "rounds") }
