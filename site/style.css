@@ -10,6 +10,10 @@
   --faded-ink: #6b584a;
   --thread: #c22f2a;
   --gold: #f0b429;
+  --cross: polygon(
+    20% 0, 50% 30%, 80% 0, 100% 20%, 70% 50%,
+    100% 80%, 80% 100%, 50% 70%, 20% 100%, 0 80%, 30% 50%, 0 20%
+  );
   --font-heading: "Iowan Old Style", "Palatino Linotype", Palatino, Georgia, "Liberation Serif", serif;
   --font-sans: var(--font-heading);
   --font-size: 1.08rem;

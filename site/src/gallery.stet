@@ -4,6 +4,7 @@ import ./families { Family }
 import ./games { Game }
 import ./quilt_art { QuiltArt }
 import ./session
+import ./wording
 
 pub view Gallery(on.close) {
   var turned_to = 0
@@ -36,6 +37,7 @@ pub view Gallery(on.close) {
               <QuiltArt quilt={game.quilt} class="thumbnail"></QuiltArt>
               <b>{Family(game.quilt.seed).surname}</b>
               <small>"{game.quilt.size()} patches"</small>
+              if not game.friends.is_empty() { <small>{wording.placing(game)}</small> }
             </button>
           </li>
         }

@@ -64,3 +64,12 @@ pub fn joined(take game: Game, friends: [Friend]) -> Game {
   for friend in friends { game.join(friend) }
   game
 }
+
+// She found 900 newcomers.
+pub const eve = Friend { name: "Eve", touches: finished_record(11, 906).touches }
+
+// The finished game of seed 11 that has this player's guesses.
+pub fn game_of(player: Friend) -> Game {
+  Record { seed: 11, touches: player.touches, has_gone_on: true }.keepsake()
+    else panic("it isn't finished")
+}

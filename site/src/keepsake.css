@@ -3,6 +3,7 @@
 
 .label { display: grid; align-content: start; gap: 0.55rem; }
 footer { display: grid; gap: 0.5rem; }
+.placing { font-weight: 700; }
 h3 { font-size: 1.25em; font-style: italic; }
 
 /* It's tall enough for any patch's story, so the buttons below it stay still. */

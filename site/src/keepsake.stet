@@ -9,6 +9,7 @@ import ./portraits { MixUp, Portrait }
 import ./poster
 import ./quilt_art { QuiltArt }
 import ./register { Register }
+import ./scoreboard { Scoreboard }
 import ./wall { Spot, Wall }
 import ./wording
 
@@ -35,6 +36,7 @@ pub view Keepsake(game: Game, children: view()) {
       <p class="eyebrow">"A keepsake · {wording.years(@family, game.quilt.size())}"</p>
       <h2 id="headline">"The {@family.surname} Family Quilt"</h2>
       <p class="summary">{wording.summary(game)}</p>
+      if not game.friends.is_empty() { <p class="placing">"You came {wording.placing(game)}."</p> }
       <div class="details" aria-live="polite">
         if @chosen is some(number) { <PatchStory game={game} number={number}/> } else { <Key/> }
       </div>
@@ -46,6 +48,7 @@ pub view Keepsake(game: Game, children: view()) {
       </footer>
     </section>
   </div>
+  if not game.friends.is_empty() { <Scoreboard game={game}/> }
   <section class="chapter">
     <h2>"The mix-ups"</h2>
     <ol class="mix-ups">

@@ -81,3 +81,6 @@ pub fn chest_sizes(tab: BrowserTab) -> List<Text> {
   tab.click("Close")
   sizes
 }
+
+// Each row's place, name and score.
+pub fn scoreboard(tab: BrowserTab) -> List<Text> { tab.texts(css(".scoreboard tbody tr")) }

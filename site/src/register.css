@@ -38,14 +38,7 @@
 .stitch-found, .stitch-missed, .stitch-mistaken { flex: none; width: 0.8rem; height: 0.8rem; }
 .stitch-found, .stitch-missed { border: 2px solid #b57c00; border-radius: 50%; }
 .stitch-found { background: var(--gold); }
-
-.stitch-mistaken {
-  background: var(--thread);
-  clip-path: polygon(
-    20% 0, 50% 30%, 80% 0, 100% 20%, 70% 50%,
-    100% 80%, 80% 100%, 50% 70%, 20% 100%, 0 80%, 30% 50%, 0 20%
-  );
-}
+.stitch-mistaken { background: var(--thread); clip-path: var(--cross); }
 
 @media (width >= 75rem) {
   .owner small { white-space: nowrap; }

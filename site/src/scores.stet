@@ -56,3 +56,67 @@ fn outcome_of(friend: Friend, round: Size) -> Outcome {
   touched = friend.touches.get(round) else return :had_finished
   if touched == heirlooms + round { :found } else { :mistook(touched) }
 }
+
+// One row of the scoreboard. Player 0 is the one at this browser, and the rest are the friends as
+// they joined. `stitches` says for each of their rounds whether they found the newcomer.
+pub data Standing { player: Size, place: Int, found: Int, stitches: List<Bool> }
+
+fn touches_of(game: Game, player: Size) -> List<Size> {
+  if player == 0 { game.guesses.map(guess => guess.touched) } else { game.friends[player - 1].touches }
+}
+
+// Each player's score.
+fn scores(game: Game) -> List<Int> {
+  claim result.size == 1 + game.friends.size
+  claim every player, found in result { found == newcomers_in(touches_of(game, player)) }
+
+  List.filled_by(1 + game.friends.size, player => found_by(touches_of(game, player)))
+}
+
+// Ties share a place, and the next is skipped.
+fn place_among(all: [Int], player: Size) -> Int { 1 + all.count(found => found > all[player]) }
+
+pub fn own_place(game: Game) -> Int {
+  claim result == 1 + scores(game).count(found => found > scores(game)[0])
+
+  place_among(scores(game), 0)
+}
+
+pub fn standings(game: Game) -> List<Standing> {
+  // Everyone has one row.
+  claim result.size == 1 + game.friends.size
+  claim every player in 0..result.size { any row in result { row.player == player } }
+
+  // Each row is true to that player's guesses.
+  claim every row in result {
+    row.player <= game.friends.size and is_true_to(row, touches_of(game, row.player))
+  }
+
+  claim every row in result { row.place == 1 + scores(game).count(found => found > row.found) }
+
+  // The most come first, and a tie is in order of joining.
+  claim every i in 1..result.size {
+    (above, below) = (result[i - 1], result[i])
+    above.found > below.found or (above.found == below.found and above.player < below.player)
+  }
+
+  all = scores(game)
+  List.filled_by(all.size, player => Size(player)).sorted_by(player => (-all[player], player)).map(
+    player => Standing {
+      player,
+      place: place_among(all, player),
+      found: all[player],
+      stitches: stitches_of(touches_of(game, player)),
+    }
+  )
+}
+
+spec fn is_true_to(row: Standing, touches: [Size]) -> Bool {
+  row.found == newcomers_in(touches)
+    and row.stitches.size == touches.size
+    and every round, touched in touches { row.stitches[round] == (touched == 3 + round) }
+}
+
+fn stitches_of(touches: [Size]) -> List<Bool> {
+  List.filled_by(touches.size, round => touches[round] == heirlooms + round)
+}

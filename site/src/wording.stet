@@ -4,7 +4,7 @@ import ./families { Family }
 import ./games { Game, Guess }
 import ./memories { mix_ups, rounds_familiar }
 import ./newcomers { Generation, Patch }
-import ./scores { Outcome }
+import ./scores { Outcome, own_place }
 
 pub table hint(generation: Generation) -> Str {
   :first  => "Everything about it is new."
@@ -50,6 +50,29 @@ pub fn outcome(what: Outcome, family: Family) -> Text {
     :mistook(number) => " took {family.name(number)}’s for it."
     :had_finished => "’s quilt was already finished."
   }
+}
+
+// As in "2nd of 3".
+pub fn placing(game: Game) -> Text { "{ordinal(own_place(game))} of {1 + game.friends.size}" }
+
+fn ordinal(number: Int) -> Text { "{number}{ordinal_ending(number / 10 % 10, number % 10)}" }
+
+table ordinal_ending(tens: Int, ones: Int) -> Str {
+  1 | _ => "th"
+  _ | 1 => "st"
+  _ | 2 => "nd"
+  _ | 3 => "rd"
+  _ | _ => "th"
+}
+
+// A row of the scoreboard's stitches, for someone who can't see them.
+pub fn misses(stitches: [Bool]) -> Text {
+  var missed = List<Text>()
+  for round, is_found in stitches {
+    if not is_found { missed.push("{round + 1}") }
+  }
+
+  "{rounds(stitches.size)}. Missed: {if missed.is_empty() { "none" } else { listed(missed) }}."
 }
 
 pub fn rounds(count: Int) -> Text { count.with_noun("round", "rounds") }

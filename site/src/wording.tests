@@ -31,3 +31,8 @@ test "a patch's mix-ups say which side of each it was on" {
   expect summary(game)
     == "You found 1 of 4 newcomers. With 7 patches, it’s big enough for a doll’s bed."
 }
+
+test "places are written as they're spoken" {
+  expect [1, 2, 3, 4, 11, 12, 13, 21, 22, 101, 111].map(number => ordinal(number)).join(" ")
+    == "1st 2nd 3rd 4th 11th 12th 13th 21st 22nd 101st 111th"
+}
