@@ -10,12 +10,14 @@ import ./poster
 import ./quilt_art { QuiltArt }
 import ./register { Register }
 import ./scoreboard { Scoreboard }
+import ./sending { Sending }
 import ./wall { Spot, Wall }
 import ./wording
 
 // The children are the buttons that lead away from here.
 pub view Keepsake(game: Game, children: view()) {
   var chosen: Size? = none
+  var is_sending = false
   live layout = Layout(game.quilt.size())
   live family = Family(game.quilt.seed)
 
@@ -42,12 +44,14 @@ pub view Keepsake(game: Game, children: view()) {
       </div>
       <footer>
         children()
+        <button on.click={@is_sending = true}><Icon name={icons.send}/>"Challenge a friend"</button>
         <button class="ghost" on.click={poster.download(game)}>
           <Icon name={icons.download}/>"Save a picture"
         </button>
       </footer>
     </section>
   </div>
+  if @is_sending { <Sending game={game} on.close={@is_sending = false}/> }
   if not game.friends.is_empty() { <Scoreboard game={game}/> }
   <section class="chapter">
     <h2>"The mix-ups"</h2>
