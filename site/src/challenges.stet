@@ -1,5 +1,5 @@
 // A finished game as it's sent to a friend, in the part of a link that follows the #.
-import ./friends { Friend }
+import ./friends { Friend, name_from }
 import ./games { Game }
 import ./records { record_of }
 
@@ -12,4 +12,42 @@ pub fn challenge_from(game: Game, name: Str) -> Challenge {
 pub fn Challenge.fragment(self) -> Text {
   guesses = @friend.touches.map(touched => "{touched}").join("-")
   "quilt={@seed}&from={@friend.name.percent_encode()}&guesses={guesses}"
+}
+
+pub type Reading = no_link | damaged | challenge(Challenge)
+
+pub fn read_fragment(fragment: Str) -> Reading {
+  // Only a named player's finished game gets past here.
+  claim if result is :challenge(challenge) { challenge.friend.is_sound() }
+
+  if ["quilt", "from", "guesses"].all(key => values_of(key, fragment).is_empty()) {
+    return :no_link
+  }
+
+  challenge = challenge_in(fragment) else return :damaged
+  if challenge.friend.is_sound() { :challenge(challenge) } else { :damaged }
+}
+
+fn challenge_in(fragment: Str) -> Challenge? {
+  seed = try (try value_of("quilt", fragment)).to_int()
+  name = try name_from(try value_of("from", fragment))
+  guesses = try value_of("guesses", fragment)
+  var touches = List<Size>()
+  for guess in guesses.split('-') { touches.push(try Size.of(try guess.bytes.parse_digits(10))) }
+  Challenge { seed, friend: Friend { name, touches } }
+}
+
+// Returns none unless the key is there just once, with a value that can be decoded.
+fn value_of(key: Str, fragment: Str) -> Text? {
+  [value] = values_of(key, fragment) else return none
+  value.percent_decode()
+}
+
+fn values_of(key: Str, fragment: Str) -> List<Text> {
+  var values = List<Text>()
+  for part in fragment.split('&') {
+    if part.strip_prefix("{key}=") is some(value) { values.push(value) }
+  }
+
+  values
 }
