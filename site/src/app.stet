@@ -1,9 +1,11 @@
+import ./games { Game, Guess }
+import ./inbox
 import ./keepsake { Keepsake }
 import ./masthead { Masthead }
 import ./music_box { MusicBox, Speaker }
+import ./notices { Notices }
 import ./patch_art { Fabrics }
 import ./play { Play }
-import ./records { record_of }
 import ./session
 
 with Speaker = MusicBox {}
@@ -12,17 +14,23 @@ view Page() {
   // The tabindex lets this catch the focus when a screen and its buttons go away.
   <main class="light" tabindex="-1">
     <Fabrics/>
-    <Masthead/>
+    <Masthead key={inbox.links_followed}/>
     if session.taken_out is some(earlier) {
-      <Keepsake key={record_of(earlier)} game={earlier}>
+      <Keepsake key={key_of(earlier)} game={earlier}>
         <button class="primary" on.click={session.put_away()}>"Put it back in the chest"</button>
       </Keepsake>
     } else if session.game.phase == :finished {
-      <Keepsake key={record_of(session.game)} game={session.game}>
+      <Keepsake key={key_of(session.game)} game={session.game}>
         <button class="primary" on.click={session.start_over()}>"Begin a new quilt"</button>
       </Keepsake>
     } else {
       <Play game={session.game}/>
     }
+    <Notices/>
   </main>
+}
+
+// A keepsake's screen starts afresh for another game or a link, but not for another tab's friend.
+fn key_of(game: Game) -> (Int, List<Guess>, Int) {
+  (game.quilt.seed, game.guesses, inbox.links_followed)
 }

@@ -1,7 +1,8 @@
 // A finished game as it's sent to a friend, in the part of a link that follows the #.
+import ./chests { Chest }
 import ./friends { Friend, name_from }
 import ./games { Game }
-import ./records { record_of }
+import ./records { Record, is_ended, record_of }
 
 pub data Challenge { seed: Int, friend: Friend }
 
@@ -12,6 +13,29 @@ pub fn challenge_from(game: Game, name: Str) -> Challenge {
 pub fn Challenge.fragment(self) -> Text {
   guesses = @friend.touches.map(touched => "{touched}").join("-")
   "quilt={@seed}&from={@friend.name.percent_encode()}&guesses={guesses}"
+}
+
+// Where a link's friend belongs.
+pub type Destination = game | keepsake(Record) | new_quilt
+
+pub fn Challenge.destination(self, game: Game, chest: Chest) -> Destination {
+  claim (result == :game) == (game.quilt.seed == @seed)
+  claim if result is :keepsake(record) { chest.earliest(@seed) == record }
+
+  // Nobody is invited to a quilt that they're on or have finished, and anybody else is.
+  claim (result == :new_quilt) == (game.quilt.seed != @seed and every kept in chest.quilts {
+    kept.seed != @seed or not is_ended(kept)
+  })
+
+  if game.quilt.seed == @seed { return :game }
+  if chest.earliest(@seed) is some(record) { :keepsake(record) } else { :new_quilt }
+}
+
+// The player who has this name sent it themselves, from any of their games of the quilt.
+pub fn Challenge.is_own(self, name: Str, game: Game, chest: Chest) -> Bool {
+  self == challenge_from(game, name)
+    or (@friend.name == name
+      and chest.quilts.any(kept => kept.seed == @seed and kept.touches == @friend.touches))
 }
 
 pub type Reading = no_link | damaged | challenge(Challenge)

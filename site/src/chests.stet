@@ -2,7 +2,7 @@
 import json { Json }
 import ./friends { admit }
 import ./games { Game }
-import ./records { Record, is_ended }
+import ./records { Record, is_ended, record_of }
 
 const page_size = 12
 
@@ -51,6 +51,25 @@ pub fn Chest.tidy(edit self) {
   claim @quilts == (old @quilts).filter(record => is_ended(record))
 
   @quilts = @keepsakes()
+}
+
+// The first keepsake of this quilt that went into the chest.
+pub fn Chest.earliest(self, seed: Int) -> Record? {
+  claim (result is none) == (every kept in @quilts { kept.seed != seed or not is_ended(kept) })
+  claim if result is some(record) {
+    record.seed == seed and is_ended(record) and any i, kept in @quilts {
+      kept == record and every older in @quilts[i + 1..] { older.seed != seed or not is_ended(older) }
+    }
+  }
+
+  @quilts[try @quilts.find_last_where(kept => kept.seed == seed and kept.is_keepsake())]
+}
+
+// A keepsake that was taken out, with any friends who have joined it in the chest since.
+pub fn Chest.catch_up(self, take keepsake: Game) -> Game {
+  place = @place_of(record_of(keepsake)) else return keepsake
+  for friend in @quilts[place].friends { keepsake.join(friend) }
+  keepsake
 }
 
 // Where this game is kept, whoever has joined it.

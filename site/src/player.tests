@@ -1,6 +1,7 @@
 // Plays the page as a person would, by remembering what was on it.
 import json
 import test_tabs { BrowserTab, css, open_blank_tab, wait }
+import ./friends { Friend }
 import ./games { Game }
 import ./music_box { Note, Speaker }
 import ./records { record_of }
@@ -84,3 +85,14 @@ pub fn chest_sizes(tab: BrowserTab) -> List<Text> {
 
 // Each row's place, name and score.
 pub fn scoreboard(tab: BrowserTab) -> List<Text> { tab.texts(css(".scoreboard tbody tr")) }
+
+// The address of this player's challenge to seed 11.
+pub fn link_of(friend: Friend) -> Text {
+  guesses = friend.touches.map(touched => "{touched}").join("-")
+  "/#quilt=11&from={friend.name.percent_encode()}&guesses={guesses}"
+}
+
+// All that's in storage.
+pub fn saves(tab: BrowserTab) -> List<(Text, Text?)> {
+  tab.stored_keys(:local).sorted().map(key => (key, tab.stored(:local, key)))
+}

@@ -3,6 +3,7 @@ import storage
 import ./music_box
 import ./preferences
 import ./records { Record, record_of }
+import ./challenges { Challenge }
 import ./chests { Chest, salvage }
 import ./families { Family }
 import ./games { Game, mistakes_allowed }
@@ -27,7 +28,8 @@ pub live chest = if @is_salvaging { @salvaged.value } else { @saved_chest.value 
 pub live can_unpick = @game.phase is :seeking | :answered and @game.mistakes() < mistakes_allowed
 
 // An earlier keepsake, which is shown in place of the game until it's put away.
-pub var taken_out: Game? = none
+var as_taken_out: Game? = none
+pub live taken_out = @as_taken_out.map(keepsake => @chest.catch_up(keepsake))
 
 // Between rounds, the patches are gathered into a pile and then spread out again. If they slid
 // straight to their new places, the one that came from nowhere would be the answer.
@@ -52,16 +54,16 @@ pub action go_on() {
   if has_been_overtaken() { return }
   @game.go_on()
   save()
-  if @game.phase == :finished { keep_in_chest() }
+  keep_if_finished()
   Window.focus("quilt")
   await sleep(spreading_time)
 }
 
 pub fn start_over() {
   // The chest may have had no room for this quilt when it was finished, on an earlier visit.
-  if @game.phase == :finished { keep_in_chest() }
+  keep_if_finished()
   switch_to(new_game())
-  @taken_out = none
+  put_away()
   save()
 }
 
@@ -70,15 +72,45 @@ pub fn unpick(seed: Int) {
   if @can_unpick and @game.quilt.seed == seed { start_over() }
 }
 
-pub fn show(take keepsake: Game) {
-  @taken_out = if keepsake == @game { none } else { keepsake }
+// Has the friend join the quilt that the player is on, or else its keepsake. Returns false, and
+// changes nothing, if the quilt is new to the player.
+pub fn receive(challenge: Challenge) -> Bool {
+  read_all_again()
+  is_own = challenge.is_own(preferences.name, @game, @chest)
+  match challenge.destination(@game, @chest) {
+    :game => {
+      if not is_own {
+        @game.join(challenge.friend)
+        save()
+        keep_if_finished()
+      }
+
+      put_away()
+    }
+    :keepsake(record) => {
+      if not is_own { keep_in_chest(Record { ..record, friends: record.friends + [challenge.friend] }) }
+      show(record.keepsake() else panic("it's a keepsake"))
+    }
+    :new_quilt => return false
+  }
+
+  true
 }
 
-pub fn put_away() { @taken_out = none }
+pub fn show(take keepsake: Game) {
+  @as_taken_out = if is_current(keepsake) { none } else { keepsake }
+}
 
-fn keep_in_chest() {
+pub fn put_away() { @as_taken_out = none }
+
+fn is_current(other: Game) -> Bool { record_of(other).is_same_game(record_of(@game)) }
+
+fn keep_if_finished() {
+  if @game.phase == :finished { keep_in_chest(record_of(@game)) }
+}
+
+fn keep_in_chest(record: Record) {
   read_chest_again()
-  record = record_of(@game)
   sound: Chest? = if @is_salvaging { @salvaged.value } else { none }
   @saved_chest.change(it => {
     if sound is some(records) { it = records }
@@ -98,16 +130,23 @@ fn save() {
 
 // Every tab shows the same game, so that an old tab can't save over a newer one's progress.
 fn follow_other_tab() {
-  if @saved.value?.replay() is some(theirs) { switch_to(theirs) }
+  theirs = @saved.value?.replay() else return
+
+  // A friend who joins doesn't interrupt the resewing.
+  if is_current(theirs) { @game = theirs } else { switch_to(theirs) }
 }
 
 // A browser may freeze a hidden tab, which then misses what the others save.
 task catch_up {
   loop {
     await Window.wait_for(["visibilitychange"])
-    @saved.read_again()
-    read_chest_again()
+    read_all_again()
   }
+}
+
+fn read_all_again() {
+  @saved.read_again()
+  read_chest_again()
 }
 
 fn read_chest_again() {

@@ -1,0 +1,37 @@
+// Deals with a challenge that arrives in the page's address.
+import router
+import ./challenges { read_fragment }
+import ./session
+
+pub var is_link_damaged = false
+
+// How many links have led to a quilt. Each closes the dialogs that would hide it.
+pub var links_followed = 0
+
+task open_link {
+  restart on router.url
+
+  // `router.fragment` is already decoded, and so can't tell an & in a name from one after it.
+  match read_fragment(router.url.cut('#').1 else "") {
+    :no_link => {}
+    :damaged => {
+      @is_link_damaged = true
+      clear_address()
+    }
+    :challenge(challenge) => {
+      @is_link_damaged = false
+      if session.receive(challenge) { finish_following() }
+    }
+  }
+}
+
+pub fn dismiss_damage() { @is_link_damaged = false }
+
+fn finish_following() {
+  @links_followed += 1
+  clear_address()
+}
+
+fn clear_address() {
+  router.replace(Href.on_this_site(router.url.cut('#').0) else "/")
+}

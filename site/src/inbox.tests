@@ -1,0 +1,167 @@
+import json
+import test_tabs { BrowserTab, css, open_tab, wait }
+import ./chests { Chest }
+import ./friends { Friend }
+import ./helpers { ann, bo, cy, dee, finished_record, game_of, joined, played }
+import ./music_box { Speaker }
+import ./player {
+  Silence, chest_sizes, headline, link_of, open_game, patches, saves, scoreboard, tally,
+}
+import ./records { Record, record_of }
+
+with test_tabs, Speaker = Silence {}
+
+// The player is on seed 2027, where Silas has been born, and has these in the chest.
+fn open_with_chest(quilts: List<Record>) -> BrowserTab {
+  var game = played(2027, [3, 4])
+  game.go_on()
+  tab = open_game(game)
+  tab.store(:local, "chest", json.encode(Chest { quilts }))
+  tab
+}
+
+test "a damaged link says so, changes nothing and leaves the address" {
+  (part, damaged) = each(
+    ("3-4-5-1-7-0-9-2", "3-4-5"),
+    ("3-4-5-1-7-0-9-2", "3-9-0-0"),
+    ("3-4-5-1-7-0-9-2", "0-0-0-6"),
+    ("quilt=11", "quilt=abc"),
+    ("&from=Ann", ""),
+    ("Ann", "abcdefghijklmnopqrstu"),
+  )
+  tab = open_game(played(11, [3]))
+  before = saves(tab)
+  tab.visit(link_of(ann).replace(part, damaged))
+  expect tab.is_visible("This link is damaged") and tab.address() == "/"
+  tab.click("Close")
+  expect saves(tab) == before and tally(tab) == ["4", "1", "0 of 3"]
+}
+
+test "an address that isn't a link just opens the game" {
+  tab = open_tab("/#top")
+  expect headline(tab) == "Three to remember" and tab.count(css("dialog[open]")) == 0
+  expect tab.address() == "/#top"
+}
+
+test "a player's own link shows their keepsake, with no scoreboard" {
+  tab = open_game(game_of(ann))
+  if each(false, true) {
+    tab.click("Begin a new quilt")
+    tab.click("Cedar chest")
+    tab.click(css("dialog li button"))
+  }
+
+  tab.click("Challenge a friend")
+  tab.type("Your name", " Ann ")
+  tab.visit(link_of(ann))
+  expect tab.count(css(".tag")) == 11 and tab.count(css(".scoreboard, dialog[open]")) == 0
+
+  // Either the name or the guesses are someone else's.
+  tab.visit(link_of(Friend { ..ann, name: "Al" }))
+  tab.visit(link_of(Friend { ..bo, name: "Ann" }))
+  expect scoreboard(tab) == ["1 Ann 7", "2 You 5", "2 Al 5"]
+}
+
+test "friends join a keepsake in the chest, which keeps its place, and the game is left alone" {
+  set_time_limit(120s)
+  later = List.filled_by(12, i => finished_record(100 + i, 6))
+  tab = open_with_chest(later + [record_of(game_of(ann))])
+  game = tab.stored(:local, "game")
+  for friend in [dee, cy, bo, cy] {
+    tab.visit(link_of(friend))
+    expect tab.count(css("dialog[open]")) == 0 and tab.address() == "/"
+  }
+
+  expect scoreboard(tab) == ["1 Bo 7", "2 You 5", "2 Cy 5", "4 Dee 0"]
+  tab.reload()
+  expect headline(tab) == "Silas is born" and tally(tab) == ["6", "2", "0 of 3"]
+  expect tab.stored(:local, "game") == game
+  tab.click("Cedar chest")
+  expect tab.count(css("dialog li")) == 12
+  tab.click("Older")
+  expect tab.texts(css("dialog small")) == ["11 patches", "2nd of 4"]
+}
+
+test "a friend joins the earliest keepsake of a quilt, and a link from a later one adds nobody" {
+  unfinished = Record { seed: 11, touches: [3] }
+  tab = open_with_chest([record_of(game_of(dee)), record_of(game_of(ann)), unfinished])
+  tab.store(:local, "name", `"Dee"`)
+  tab.visit(link_of(dee))
+  tab.visit(link_of(bo))
+  expect scoreboard(tab) == ["1 Bo 7", "2 You 5"]
+  expect chest_sizes(tab) == ["6 patches", "11 patches", "2nd of 2"]
+}
+
+test "a friend who joins a finished game joins its keepsake too, which isn't doubled" {
+  tab = open_game(played(11, [0, 0, 0]))
+  tab.visit(link_of(ann))
+  tab.click("See the keepsake")
+  wait(2s)
+  tab.visit(link_of(bo))
+  expect scoreboard(tab) == ["1 Bo 7", "2 Ann 5", "3 You 0"]
+  expect chest_sizes(tab) == ["6 patches", "3rd of 3"]
+  tab.click("Begin a new quilt")
+  expect chest_sizes(tab) == ["6 patches", "3rd of 3"]
+}
+
+test "a friend joins the quilt that's being played, in every tab" {
+  var game = joined(played(11, [3, 4, 5]), [ann])
+  game.go_on()
+  first = open_game(game)
+  second = open_tab("/", browser: "seed 11")
+  before = patches(first)
+  first.visit(link_of(bo))
+  for tab in [first, second] {
+    expect headline(tab) == "Winnie is born" and tally(tab) == ["7", "3", "7", "0 of 3"]
+    expect patches(tab) == before and tab.address() == "/"
+  }
+
+  player.touch(first, game.quilt.patches[6].design.description())
+  expect first.texts(css(".report")) == ["Ann took Flora’s for it.", "Bo found it."]
+  first.click("Start over")
+  first.click("Unpick it")
+  expect tally(first) == ["3", "0", "0 of 3"] and tally(second) == tally(first)
+}
+
+test "a link doesn't interrupt the resewing, in its own tab or another" {
+  first = open_game(played(11, [3]))
+  second = open_tab("/", browser: "seed 11")
+  first.click("Welcome the next baby")
+  wait(200ms)
+  each(first, second).visit(link_of(bo))
+  wait(2s)
+  for tab in [first, second] { expect tally(tab) == ["5", "1", "7", "0 of 3"] }
+}
+
+test "a keepsake that's out keeps up with links in other tabs" {
+  first = open_with_chest([record_of(game_of(ann))])
+  first.visit(link_of(dee))
+  second = open_tab(link_of(bo), browser: "seed 2027")
+  for tab in [first, second] { expect scoreboard(tab) == ["1 Bo 7", "2 You 5", "3 Dee 0"] }
+}
+
+test "a tab that missed another's move doesn't take it back for a link" {
+  tab = open_game(played(11, [3]))
+  tab.store(:local, "game", `{"seed":11,"touches":[3,0]}`, is_heard: false)
+  tab.visit(link_of(bo))
+  tab.reload()
+  expect tally(tab) == ["5", "1", "7", "1 of 3"]
+}
+
+test "a link closes whatever would hide its quilt" {
+  tab = open_with_chest([record_of(game_of(ann))])
+  tab.click(each("Cedar chest", "Start over"))
+  tab.visit(link_of(bo))
+  expect tab.count(css("dialog[open]")) == 0 and tab.is_visible("You came 2nd of 2.")
+  tab.visit(link_of(bo).replace("quilt=11", "quilt=2027"))
+  expect tally(tab) == ["6", "2", "7", "0 of 3"]
+  tab.click("Start over")
+  expect tab.is_visible("Unpick it")
+}
+
+test "a name reaches the screen just as it was typed" {
+  name: Text = each("<b>Zoë & Al</b>", "a+b=c#d%41")
+  tab = open_game(played(11, [3]))
+  tab.visit(link_of(Friend { ..ann, name }))
+  expect tab.texts(css(".report")) == ["{name} found it."]
+}

@@ -1,0 +1,1 @@
+.notice > * + * { margin-top: 0.8rem; }
