@@ -1,7 +1,7 @@
 // A finished game as it's sent to a friend, in the part of a link that follows the #.
 import ./chests { Chest }
 import ./friends { Friend, name_from }
-import ./games { Game }
+import ./games { Game, mistakes_allowed, wrong_guesses }
 import ./records { Record, is_ended, record_of }
 
 pub data Challenge { seed: Int, friend: Friend }
@@ -36,6 +36,23 @@ pub fn Challenge.is_own(self, name: Str, game: Game, chest: Chest) -> Bool {
   self == challenge_from(game, name)
     or (@friend.name == name
       and chest.quilts.any(kept => kept.seed == @seed and kept.touches == @friend.touches))
+}
+
+// Taking the challenge would throw away a quilt that the player has begun.
+pub fn Challenge.would_unpick(self, game: Game, chest: Chest) -> Bool {
+  claim if result { @destination(game, chest) == :new_quilt }
+
+  // Without a warning, a new quilt replaces only one that's bound for the chest or is untouched.
+  claim if @destination(game, chest) == :new_quilt {
+    result != (game.phase == :finished
+      or wrong_guesses(game.guesses) == 3
+      or (game.quilt.patches.size == 3 and game.friends.is_empty()))
+  }
+
+  @destination(game, chest) == :new_quilt
+    and (game.phase != :opening or not game.friends.is_empty())
+    and game.phase != :finished
+    and game.mistakes() < mistakes_allowed
 }
 
 pub type Reading = no_link | damaged | challenge(Challenge)

@@ -1,15 +1,20 @@
 // Deals with a challenge that arrives in the page's address.
 import router
-import ./challenges { read_fragment }
+import ./challenges { Challenge, read_fragment }
 import ./session
 
 pub var is_link_damaged = false
+
+// Its link stays in the address until the player answers, so a reload asks again.
+pub var invitation: Challenge? = none
 
 // How many links have led to a quilt. Each closes the dialogs that would hide it.
 pub var links_followed = 0
 
 task open_link {
   restart on router.url
+
+  @invitation = none
 
   // `router.fragment` is already decoded, and so can't tell an & in a name from one after it.
   match read_fragment(router.url.cut('#').1 else "") {
@@ -20,12 +25,18 @@ task open_link {
     }
     :challenge(challenge) => {
       @is_link_damaged = false
-      if session.receive(challenge) { finish_following() }
+      if session.receive(challenge) { finish_following() } else { @invitation = challenge }
     }
   }
 }
 
 pub fn dismiss_damage() { @is_link_damaged = false }
+
+pub fn accept(challenge: Challenge, warned_of: Int?) {
+  if session.accept(challenge, warned_of) { finish_following() }
+}
+
+pub fn decline() { clear_address() }
 
 fn finish_following() {
   @links_followed += 1

@@ -2,11 +2,11 @@
 import ./friends { Friend }
 import ./games { Game, heirlooms }
 
-spec fn newcomers_in(touches: [Size]) -> Int {
+pub spec fn newcomers_in(touches: [Size]) -> Int {
   range_list(0, touches.size).count(round => touches[round] == 3 + round)
 }
 
-fn found_by(touches: [Size]) -> Int {
+pub fn found_by(touches: [Size]) -> Int {
   claim result == newcomers_in(touches)
 
   var found = 0

@@ -31,6 +31,9 @@ pub live can_unpick = @game.phase is :seeking | :answered and @game.mistakes() <
 var as_taken_out: Game? = none
 pub live taken_out = @as_taken_out.map(keepsake => @chest.catch_up(keepsake))
 
+// A challenge isn't saved over a finished game until that's safely in the chest.
+var is_save_held = false
+
 // Between rounds, the patches are gathered into a pile and then spread out again. If they slid
 // straight to their new places, the one that came from nowhere would be the answer.
 pub var is_gathering = false
@@ -59,10 +62,12 @@ pub action go_on() {
   await sleep(spreading_time)
 }
 
-pub fn start_over() {
+pub fn start_over() { begin(new_game()) }
+
+fn begin(take next: Game) {
   // The chest may have had no room for this quilt when it was finished, on an earlier visit.
   keep_if_finished()
-  switch_to(new_game())
+  switch_to(next)
   put_away()
   save()
 }
@@ -97,6 +102,24 @@ pub fn receive(challenge: Challenge) -> Bool {
   true
 }
 
+// The seed of the quilt that taking this challenge would unpick.
+pub fn at_stake(challenge: Challenge) -> Int? {
+  if challenge.would_unpick(@game, @chest) { @game.quilt.seed } else { none }
+}
+
+// Another tab may have moved on since the player was invited. Returns false, and changes nothing,
+// if that has put a quilt at stake that they weren't warned of.
+pub fn accept(challenge: Challenge, warned_of: Int?) -> Bool {
+  if receive(challenge) { return true }
+  if at_stake(challenge) is some(seed) and warned_of != seed { return false }
+  if @game.mistakes() == mistakes_allowed { @game.go_on() }
+  @is_save_held = @game.phase == :finished
+  var next = Game(challenge.seed)
+  next.join(challenge.friend)
+  begin(next)
+  true
+}
+
 pub fn show(take keepsake: Game) {
   @as_taken_out = if is_current(keepsake) { none } else { keepsake }
 }
@@ -120,9 +143,18 @@ fn keep_in_chest(record: Record) {
 }
 
 fn save() {
-  @saved.set(record_of(@game))
+  if @is_save_held {
+    retry_chest()
+    if @saved_chest.has_failed { return }
+    @is_save_held = false
+  }
 
-  // A chest that couldn't be saved is still in memory, and any change tries to save it again.
+  @saved.set(record_of(@game))
+  retry_chest()
+}
+
+// A chest that couldn't be saved is still in memory, and any change tries to save it again.
+fn retry_chest() {
   if @saved_chest.has_failed {
     @saved_chest.change(_ => {})
   }

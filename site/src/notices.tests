@@ -1,0 +1,172 @@
+import json
+import test_tabs { BrowserTab, css, open_tab, role, wait }
+import ./chests { Chest }
+import ./friends { Friend }
+import ./games { Game }
+import ./helpers { ann, bo, dee, eve, game_of, joined, played }
+import ./music_box { Speaker }
+import ./player {
+  Silence, chest_sizes, finish, headline, link_of, next_birth, open_game, saves, scoreboard, tally,
+}
+import ./records { record_of }
+
+with test_tabs, Speaker = Silence {}
+
+const marlowe_warning =
+  "If you take it, the Marlowe quilt will be unpicked, and won’t become a keepsake."
+
+fn invitation(tab: BrowserTab) -> List<Text> { tab.texts(css("#invitation p")) }
+
+fn warnings(tab: BrowserTab) -> List<Text> { tab.texts(css(".at-stake")) }
+
+fn gone_on(take game: Game) -> Game {
+  game.go_on()
+  game
+}
+
+test "Bo takes Ann's challenge in a fresh browser, and beats her" {
+  set_time_limit(120s)
+  tab = open_tab(link_of(ann))
+  expect invitation(tab) == ["Ann found 5 newcomers in the Fairweather quilt. Can you find more?"]
+  tab.click("Take the challenge")
+  expect headline(tab) == "Three to remember" and tally(tab) == ["3", "0", "5", "0 of 3"]
+  expect tab.address() == "/" and tab.count(css("dialog[open]")) == 0
+
+  quilt = game_of(bo).quilt
+  var reports = List<Text>()
+  for round, number in bo.touches {
+    expect next_birth(tab) == quilt.patches[3 + round].design.description()
+    player.touch(tab, quilt.patches[number].design.description())
+    if round == 2 { tab.reload() }
+    reports += tab.texts(css(".report"))
+  }
+
+  expect reports == [
+    "Ann found it.",
+    "Ann found it.",
+    "Ann found it.",
+    "Ann took Flora’s for it.",
+    "Ann found it.",
+    "Ann took Clara’s for it.",
+    "Ann found it.",
+    "Ann took Jonas’s for it.",
+    "Ann’s quilt was already finished.",
+    "Ann’s quilt was already finished.",
+  ]
+  tab.click("See the keepsake")
+  wait(2s)
+  expect tab.is_visible("You came 1st of 2.")
+}
+
+test "the invitation has the name as it was typed, and counts one newcomer" {
+  tab = open_tab(link_of(Friend { name: "<b>Zoë & Al</b>", touches: [3, 0, 0, 0] }))
+  expect invitation(tab)
+    == ["<b>Zoë & Al</b> found 1 newcomer in the Fairweather quilt. Can you find more?"]
+}
+
+test "the invitation warns of a quilt that's begun, and declining it changes nothing" {
+  tab = open_game(
+    each(gone_on(played(2027, [3, 4])), gone_on(Game(2027)), joined(Game(2027), [dee]))
+  )
+  before = (saves(tab), tab.screen())
+  tab.visit(link_of(bo))
+  tab.reload()
+  expect warnings(tab) == [marlowe_warning]
+  if each(true, false) { tab.click("Not now") } else { tab.press("escape") }
+  tab.reload()
+  expect (saves(tab), tab.screen()) == before
+
+  tab.visit(link_of(bo))
+  tab.click("Take the challenge")
+  expect tally(tab) == ["3", "0", "7", "0 of 3"] and chest_sizes(tab) == []
+}
+
+test "a quilt with three mistakes goes into the chest with its friends, and needs no warning" {
+  (friends, shown) = each((0, "6 patches"), (1, "6 patches, 2nd of 2"))
+  tab = open_game(joined(played(2027, [0, 0, 0]), [ann][..friends]))
+  if each(false, true) {
+    tab.click("See the keepsake")
+    wait(each(0ms, 2s))
+  }
+
+  tab.visit(link_of(bo))
+  expect invitation(tab).size == 1
+  tab.click("Take the challenge")
+  wait(2s)
+  tab.reload()
+  expect tally(tab) == ["3", "0", "7", "0 of 3"] and chest_sizes(tab).join(", ") == shown
+  tab.click("Cedar chest")
+  expect tab.texts(css("dialog li b")) == ["Marlowe"]
+}
+
+test "a second link takes the place of an invitation" {
+  tab = open_tab(link_of(ann))
+  tab.visit(link_of(bo))
+  expect tab.count(css("dialog[open]")) == 1
+  tab.click("Take the challenge")
+  expect tally(tab) == ["3", "0", "7", "0 of 3"]
+}
+
+test "an invitation doesn't unpick a quilt that another tab has begun, until it has said so" {
+  tab = open_game(each(Game(1), played(1, [3])))
+  tab.visit(link_of(bo))
+  theirs = json.encode(record_of(played(2027, [3])))
+  is_heard = each(true, false)
+  tab.store(:local, "game", theirs, is_heard: is_heard)
+  if not is_heard { tab.click("Take the challenge") }
+  expect warnings(tab) == [marlowe_warning] and tab.stored(:local, "game") == theirs
+  wait(1s)
+  tab.click("Take the challenge")
+  expect tally(tab) == ["3", "0", "7", "0 of 3"]
+}
+
+test "an invitation doesn't restart a quilt that another tab has since begun or finished" {
+  tab = open_game(played(2027, [3]))
+  tab.visit(link_of(bo))
+  is_heard = each(true, false)
+  if each(true, false) {
+    tab.store(:local, "game", json.encode(record_of(played(11, [0]))), is_heard: is_heard)
+    tab.click("Take the challenge")
+    expect tally(tab) == ["4", "0", "7", "1 of 3"]
+  } else {
+    chest = Chest { quilts: [record_of(game_of(ann))] }
+    tab.store(:local, "chest", json.encode(chest), is_heard: is_heard)
+    tab.click("Take the challenge")
+    expect scoreboard(tab) == ["1 Bo 7", "2 You 5"]
+    tab.click("Put it back in the chest")
+    expect tally(tab) == ["4", "1", "0 of 3"]
+  }
+}
+
+test "two tabs that are invited to one quilt both join it" {
+  (first, second) = (open_tab(link_of(ann)), open_tab(link_of(bo)))
+  first.click("Take the challenge")
+  expect warnings(second) == []
+  second.click("Take the challenge")
+  _ = finish(first, [0, 0, 0])
+  for tab in [first, second] { expect scoreboard(tab) == ["1 Bo 7", "2 Ann 5", "3 You 0"] }
+}
+
+test "a challenge that's taken when storage is full is saved at the first move with room" {
+  tab = open_game(played(2027, [0, 0, 0]))
+  tab.set_storage_full(true)
+  tab.visit(link_of(bo))
+  tab.click("Take the challenge")
+  expect tab.count(role(:alert)) == 1 and headline(tab) == "Three to remember"
+  tab.set_storage_full(false)
+  _ = next_birth(tab)
+  tab.reload()
+  expect tally(tab) == ["4", "0", "7", "0 of 3"] and chest_sizes(tab) == ["6 patches"]
+}
+
+test "a friend who found 900 can be challenged on the smallest phone" {
+  set_time_limit(120s)
+  tab = open_tab(link_of(eve))
+  tab.resize(320, 480)
+  expect invitation(tab) == ["Eve found 900 newcomers in the Fairweather quilt. Can you find more?"]
+  expect not tab.overflows_horizontally(css("html, dialog"))
+  tab.click("Take the challenge")
+  expect not tab.overflows_horizontally(css("html, .tally"))
+  _ = finish(tab, [0, 0, 0])
+  expect scoreboard(tab) == ["1 Eve 900", "2 You 0"] and not tab.overflows_horizontally(css("html"))
+}
