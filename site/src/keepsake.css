@@ -32,6 +32,14 @@ h3 { font-size: 1.25em; font-style: italic; }
 
 .mix-ups li { margin: 0; }
 
+/* A phone has no height to spare, so there the buttons follow the words, and share a row. */
+@media (orientation: portrait) or (height < 32rem) {
+  .details { min-height: 0; margin-block: 0; padding-block: 0.5rem; }
+  footer { grid-template-columns: repeat(auto-fit, minmax(min(100%, 9.5rem), 1fr)); }
+  footer button { padding-inline: 0.4rem; white-space: normal; }
+  footer .ghost { grid-column: 1 / -1; }
+}
+
 @media (orientation: landscape) and (height >= 32rem) {
   .room.keepsake > .label { grid-row: 1 / -1; align-self: center; }
   .mix-ups .eyebrow { text-align: center; }

@@ -1,5 +1,5 @@
 import test_tabs { css }
-import ./helpers { ann, bo, game_of, joined }
+import ./helpers { ann, bo, finished, game_of, joined }
 import ./music_box { Speaker }
 import ./player { Silence, open_game }
 
@@ -42,4 +42,15 @@ test "a keepsake from the chest gives its own link, at the page's own address" {
   expect tab.value("Link").ends_with(
     "/?via=mail#quilt=11&from=%3Cb%3EZo%C3%AB%20%26%20Al%3C%2Fb%3E&guesses=3-0-5-6-7-8-9-10-4-6"
   )
+}
+
+test "the longest name and a long link fit the smallest phones" {
+  set_time_limit(120s)
+  (width, height) = each((320, 480), (568, 280))
+  tab = open_game(finished(11, 64))
+  tab.resize(width, height)
+  tab.click("Challenge a friend")
+  tab.type("Your name", "🧵".repeat(20))
+  tab.click("Copy")
+  expect tab.is_visible("Copied.") and not tab.overflows_horizontally(css("html, dialog, textarea"))
 }

@@ -151,3 +151,17 @@ test "the quilt stays still when an answer makes the card taller than the window
   expect tab.bounding_box(css(".story")).height > 560.0
   expect tab.bounding_box(css("#quilt")) == before
 }
+
+test "on a phone, the keepsake's card has no blank bands, and its buttons are in view" {
+  set_time_limit(120s)
+  tab = open_game(finished(11, 20))
+  tab.resize(390, 780)
+  screen = BoundingBox { x: 0.0, y: 0.0, width: 390.0, height: 780.0 }
+  for label in ["Challenge a friend", "Begin a new quilt"] {
+    expect holds(screen, tab.bounding_box(label))
+  }
+
+  if each(false, true) { tab.click("Clara’s patch") }
+  words = tab.bounding_boxes(css(".details > *")).sum(part => part.height)
+  expect tab.bounding_box(css(".details")).height < words + 40.0
+}
