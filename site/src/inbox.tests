@@ -1,4 +1,5 @@
 import json
+import random
 import test_tabs { BrowserTab, css, open_tab, wait }
 import ./chests { Chest }
 import ./friends { Friend }
@@ -164,4 +165,62 @@ test "a name reaches the screen just as it was typed" {
   tab = open_game(played(11, [3]))
   tab.visit(link_of(Friend { ..ann, name }))
   expect tab.texts(css(".report")) == ["{name} found it."]
+}
+
+type Step = link | find | miss | reload | other_tab
+
+// What the README's rules say should be saved.
+data Model { game: Record, chest: List<Record> = [] }
+
+fn Model.mistakes(self) -> Int {
+  List.filled_by(@game.touches.size, round => @game.touches[round] != round + 3).count(it => it)
+}
+
+fn Model.open(edit self, seed: Int, friend: Friend, is_taken: Bool) {
+  if seed == @game.seed {
+    if not @game.friends.has(friend) { @game.friends.push(friend) }
+  } else if @chest.find_where(kept => kept.seed == seed) is some(i) {
+    if not @chest[i].friends.has(friend) { @chest[i].friends.push(friend) }
+  } else if is_taken {
+    if @mistakes() == 3 { @chest.insert(0, Record { ..@game, has_gone_on: true }) }
+    @game = Record { seed, friends: [friend] }
+  }
+}
+
+test "random runs of links and guesses, in two tabs, save what a plain model does" {
+  set_time_limit(240s)
+  var rng = random.new(each(0..16))
+  var model = Model { game: Record { seed: 11, touches: [0, 0] } }
+  var tab = open_game(played(11, [0, 0])), other = open_tab("/", browser: "seed 11")
+  for _ in 0..20 {
+    step = if rng.below(3) == 0 { Step.link } else { Step.all[rng.below(Step.all.size)] }
+    match step {
+      :link => {
+        friend = [ann, bo, cy, dee][rng.below(4)]
+        (seed, is_taken) = (11 + rng.below(2), rng.below(3) == 0)
+        is_new = seed != model.game.seed and model.chest.all(kept => kept.seed != seed)
+        tab.visit(link_of(friend).replace("quilt=11", "quilt={seed}"))
+        expect tab.count(css("#invitation")) == Int(is_new)
+        expect tab.count(css(".at-stake")) == Int(is_new and model.mistakes() < 3)
+        if is_new {
+          tab.click(if is_taken { "Take the challenge" } else { "Not now" })
+        }
+
+        if tab.is_visible("Put it back in the chest") { tab.click("Put it back in the chest") }
+        model.open(seed, friend, is_taken)
+      }
+      :find | :miss => if model.mistakes() < 3 {
+        model.game.touches.push(if step == :find { model.game.touches.size + 3 } else { 0 })
+        quilt = (model.game.replay() else panic("it's a game")).quilt
+        _ = player.next_birth(tab)
+        player.touch(tab, quilt.patches[model.game.touches.last() else 0].design.description())
+      }
+      :reload => tab.reload()
+      :other_tab => (tab, other) = (other, tab)
+    }
+
+    expect json.decode<Record>(tab.stored(:local, "game") else "") == model.game
+    expect json.decode<Chest>(tab.stored(:local, "chest") else `{}`).quilts == model.chest
+    expect tally(tab) == tally(other) and tab.address() == "/"
+  }
 }

@@ -58,6 +58,19 @@ test "Bo takes Ann's challenge in a fresh browser, and beats her" {
   expect tab.is_visible("You came 1st of 2.")
 }
 
+test "the challenge has the same patches, places and turns, whatever anyone guessed" {
+  sender = open_game(gone_on(played(11, [3, 4, 5, 1, 7])))
+  tab = open_tab(link_of(ann))
+  tab.click("Take the challenge")
+  _ = player.play(tab, [0, 4, 2, 6, 7])
+  _ = next_birth(tab)
+  expect player.patches(tab) == player.patches(sender)
+  for place in 0..9 {
+    piecing = css(".board svg > g:nth-last-child({place + 1}) .piecing")
+    expect tab.attribute(piecing, "transform") == sender.attribute(piecing, "transform")
+  }
+}
+
 test "the invitation has the name as it was typed, and counts one newcomer" {
   tab = open_tab(link_of(Friend { name: "<b>Zoë & Al</b>", touches: [3, 0, 0, 0] }))
   expect invitation(tab)

@@ -62,7 +62,11 @@ fn outcome_of(friend: Friend, round: Size) -> Outcome {
 pub data Standing { player: Size, place: Int, found: Int, stitches: List<Bool> }
 
 fn touches_of(game: Game, player: Size) -> List<Size> {
-  if player == 0 { game.guesses.map(guess => guess.touched) } else { game.friends[player - 1].touches }
+  if player == 0 {
+    game.guesses.map(guess => guess.touched)
+  } else {
+    game.friends[player - 1].touches
+  }
 }
 
 // Each player's score.
@@ -85,14 +89,18 @@ pub fn own_place(game: Game) -> Int {
 pub fn standings(game: Game) -> List<Standing> {
   // Everyone has one row.
   claim result.size == 1 + game.friends.size
-  claim every player in 0..result.size { any row in result { row.player == player } }
+  claim every player in 0..result.size {
+    any row in result { row.player == player }
+  }
 
   // Each row is true to that player's guesses.
   claim every row in result {
     row.player <= game.friends.size and is_true_to(row, touches_of(game, row.player))
   }
 
-  claim every row in result { row.place == 1 + scores(game).count(found => found > row.found) }
+  claim every row in result {
+    row.place == 1 + scores(game).count(found => found > row.found)
+  }
 
   // The most come first, and a tie is in order of joining.
   claim every i in 1..result.size {
@@ -101,14 +109,15 @@ pub fn standings(game: Game) -> List<Standing> {
   }
 
   all = scores(game)
-  List.filled_by(all.size, player => Size(player)).sorted_by(player => (-all[player], player)).map(
-    player => Standing {
+  List
+    .filled_by(all.size, player => Size(player))
+    .sorted_by(player => (-all[player], player))
+    .map(player => Standing {
       player,
       place: place_among(all, player),
       found: all[player],
       stitches: stitches_of(touches_of(game, player)),
-    }
-  )
+    })
 }
 
 spec fn is_true_to(row: Standing, touches: [Size]) -> Bool {
