@@ -2,7 +2,7 @@
 import ./chests { Chest }
 import ./friends { Friend, name_from }
 import ./games { Game, mistakes_allowed, wrong_guesses }
-import ./records { Record, is_ended, record_of }
+import ./records { Record, is_ended, is_record_of, record_of }
 
 pub data Challenge { seed: Int, friend: Friend }
 
@@ -23,9 +23,9 @@ pub fn Challenge.destination(self, game: Game, chest: Chest) -> Destination {
   claim if result is :keepsake(record) { chest.earliest(@seed) == record }
 
   // Nobody is invited to a quilt that they're on or have finished, and anybody else is.
-  claim (result == :new_quilt) == (game.quilt.seed != @seed and every kept in chest.quilts {
-    kept.seed != @seed or not is_ended(kept)
-  })
+  claim (result == :new_quilt)
+    == (game.quilt.seed != @seed
+      and every kept in chest.quilts { kept.seed != @seed or not is_ended(kept) })
 
   if game.quilt.seed == @seed { return :game }
   if chest.earliest(@seed) is some(record) { :keepsake(record) } else { :new_quilt }
@@ -33,6 +33,12 @@ pub fn Challenge.destination(self, game: Game, chest: Chest) -> Destination {
 
 // The player who has this name sent it themselves, from any of their games of the quilt.
 pub fn Challenge.is_own(self, name: Str, game: Game, chest: Chest) -> Bool {
+  spec sent = Record { seed: @seed, touches: @friend.touches }
+  claim result
+    == (@friend.name == name
+      and (is_record_of(sent, game)
+        or any kept in chest.quilts { kept.seed == sent.seed and kept.touches == sent.touches }))
+
   self == challenge_from(game, name)
     or (@friend.name == name
       and chest.quilts.any(kept => kept.seed == @seed and kept.touches == @friend.touches))
@@ -44,9 +50,10 @@ pub fn Challenge.would_unpick(self, game: Game, chest: Chest) -> Bool {
 
   // Without a warning, a new quilt replaces only one that's bound for the chest or is untouched.
   claim if @destination(game, chest) == :new_quilt {
-    result != (game.phase == :finished
-      or wrong_guesses(game.guesses) == 3
-      or (game.quilt.patches.size == 3 and game.friends.is_empty()))
+    result
+      != (game.phase == :finished
+        or wrong_guesses(game.guesses) == 3
+        or (game.quilt.patches.size == 3 and game.friends.is_empty()))
   }
 
   @destination(game, chest) == :new_quilt

@@ -58,7 +58,8 @@ pub fn Chest.earliest(self, seed: Int) -> Record? {
   claim (result is none) == (every kept in @quilts { kept.seed != seed or not is_ended(kept) })
   claim if result is some(record) {
     record.seed == seed and is_ended(record) and any i, kept in @quilts {
-      kept == record and every older in @quilts[i + 1..] { older.seed != seed or not is_ended(older) }
+      kept == record
+        and every older in @quilts[i + 1..] { older.seed != seed or not is_ended(older) }
     }
   }
 
@@ -93,6 +94,13 @@ pub fn Chest.keep(edit self, quilt: Record) {
     }
   } else {
     @quilts == [quilt] + before
+  }
+
+  // Nobody joins but this quilt's friends.
+  claim if @quilts.size == before.size {
+    every i, kept in @quilts {
+      every friend in kept.friends { before[i].friends.has(friend) or quilt.friends.has(friend) }
+    }
   }
 
   // Two tabs can finish the same game.

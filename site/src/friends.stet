@@ -21,13 +21,14 @@ pub fn name_from(typed: Str) -> Text? {
 
 // It's a named player's finished game.
 pub fn Friend.is_sound(self) -> Bool {
-  claim result == (name_from(@name) == @name and is_ended(@record()))
+  claim result
+    == (name_from(@name) == @name
+      and is_ended(Record { seed: 0, touches: @touches, has_gone_on: true }))
 
-  name_from(@name) == @name and @record().is_keepsake()
+  // Whether a game is finished doesn't depend on its seed.
+  name_from(@name) == @name
+    and Record { seed: 0, touches: @touches, has_gone_on: true }.is_keepsake()
 }
-
-// Whether a game is finished doesn't depend on its seed.
-fn Friend.record(self) -> Record { Record { seed: 0, touches: @touches, has_gone_on: true } }
 
 // Adds a friend at the end, unless they've joined already or their game isn't sound.
 pub fn admit(edit friends: List<Friend>, friend: Friend) {

@@ -16,7 +16,8 @@ pub view Portrait(quilt: Quilt, number: Size) {
   </div>
 }
 
-// The two patches of a wrong guess, side by side and the same way up, and then the newest's favorite.
+// The two patches of a wrong guess, side by side and the same way up, and then the newest's
+// favorite.
 pub view MixUp(quilt: Quilt, guess: Guess) {
   live family = Family(quilt.seed)
   live touched = quilt.patches[guess.touched].design

@@ -17,10 +17,12 @@ pub Record is Json
 
 // The two are at the same point of the same game, whoever has joined them.
 pub fn Record.is_same_game(self, other: Record) -> Bool {
+  claim result == (Record { ..self, friends: other.friends } == other)
+
   @seed == other.seed and @touches == other.touches and @has_gone_on == other.has_gone_on
 }
 
-spec fn is_record_of(record: Record, game: Game) -> Bool {
+pub spec fn is_record_of(record: Record, game: Game) -> Bool {
   record.seed == game.quilt.seed
     and record.touches.size == game.guesses.size
     and every round, guess in game.guesses { guess.touched == record.touches[round] }

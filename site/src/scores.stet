@@ -1,6 +1,7 @@
 // How the player's game compares with their friends'.
 import ./friends { Friend }
 import ./games { Game, heirlooms }
+import ./records { Record, is_record_of }
 
 pub spec fn newcomers_in(touches: [Size]) -> Int {
   range_list(0, touches.size).count(round => touches[round] == 3 + round)
@@ -62,6 +63,13 @@ fn outcome_of(friend: Friend, round: Size) -> Outcome {
 pub data Standing { player: Size, place: Int, found: Int, stitches: List<Bool> }
 
 fn touches_of(game: Game, player: Size) -> List<Size> {
+  require player <= game.friends.size
+  claim if player == 0 {
+    is_record_of(Record { seed: game.quilt.seed, touches: result }, game)
+  }
+
+  claim if player > 0 { result == game.friends[player - 1].touches }
+
   if player == 0 {
     game.guesses.map(guess => guess.touched)
   } else {

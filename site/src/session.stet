@@ -93,7 +93,10 @@ pub fn receive(challenge: Challenge) -> Bool {
       put_away()
     }
     :keepsake(record) => {
-      if not is_own { keep_in_chest(Record { ..record, friends: record.friends + [challenge.friend] }) }
+      if not is_own {
+        keep_in_chest(Record { ..record, friends: record.friends + [challenge.friend] })
+      }
+
       show(record.keepsake() else panic("it's a keepsake"))
     }
     :new_quilt => return false
