@@ -7,17 +7,17 @@ import ./games { Game }
 import ./preferences
 
 pub view Sending(game: Game, on.close) {
-  var earlier_name = preferences.name
+  var settled_name = preferences.name
   var typed = preferences.name
   var page = window.origin + Window.address().cut('#').0
   var notice = ""
   live link = name_from(@typed).map(name => "{@page}#{challenge_from(game, name).fragment()}")
 
-  // Rubbing a name out doesn't leave its first letter remembered.
+  // Rubbing a name out goes back to the last that was typed in full, and not to its first letter.
   fn rename(text: Str) {
     @typed = text
     @notice = ""
-    preferences.remember_name(name_from(text) else @earlier_name)
+    preferences.remember_name(name_from(text) else @settled_name)
   }
 
   action copy_link() {
@@ -36,7 +36,13 @@ pub view Sending(game: Game, on.close) {
     <p>"Whoever opens your link can play this same quilt, and compare their game with yours."</p>
     <label>
       "Your name"
-      <input autofocus autocomplete="nickname" value={@typed} on.input={rename(value)}/>
+      <input
+        autofocus
+        autocomplete="nickname"
+        value={@typed}
+        on.input={rename(value)}
+        on.change={@settled_name = preferences.name}
+      />
     </label>
     if @link is some(link) {
       <label>"Link" <textarea readonly value={link}></textarea></label>

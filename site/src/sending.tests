@@ -54,3 +54,14 @@ test "the longest name and a long link fit the smallest phones" {
   tab.click("Copy")
   expect tab.is_visible("Copied.") and not tab.overflows_horizontally(css("html, dialog, textarea"))
 }
+
+test "a name that was copied in a link is still remembered after it's rubbed out" {
+  tab = open_game(game_of(ann))
+  tab.click("Challenge a friend")
+  tab.type("Your name", "Ann")
+  tab.click("Copy")
+  for rest in ["An", "A", ""] { tab.type("Your name", rest) }
+  tab.reload()
+  tab.click("Challenge a friend")
+  expect tab.value("Your name") == "Ann"
+}
