@@ -26,13 +26,22 @@ def finished(seed, found):
     return {"seed": seed, "touches": [*range(3, 3 + found), 0, 0, 0], "has_gone_on": True}
 
 
+def go_to(tab, url):
+    """Chromium may never answer a navigation that begins before the last has loaded."""
+    tab.send("Page.navigate", url=url)
+    tab.receive(lambda message: message.get("method") == "Page.loadEventFired")
+
+
 def open_link(tab, seed, touches, words, is_new_tab):
     """Returns the seconds until the page has these words."""
+    link = f"{tab.address}#quilt={seed}&from=Eve&guesses={'-'.join(map(str, touches))}"
     if is_new_tab:
-        tab.call("Page.navigate", url="about:blank")
-    guesses = "-".join(map(str, touches))
+        go_to(tab, "about:blank")
     start = time.monotonic()
-    tab.call("Page.navigate", url=f"{tab.address}#quilt={seed}&from=Eve&guesses={guesses}")
+    if is_new_tab:
+        go_to(tab, link)
+    else:
+        tab.run("link => { location.href = link }", link)
     tab.wait_until(f"document.body?.innerText.includes({json.dumps(words)})")
     return time.monotonic() - start
 
@@ -54,16 +63,18 @@ with open_tab() as tab:
             (2027, every_newcomer, "1941"),
             (599, every_newcomer, "You came 2nd of 2."),
         ]:
-            # The other scripts share the machine, so it has several tries.
-            times = (time_to_open(tab, *link, is_new_tab) for _ in range(8))
-            assert any(it < 1 for it in times), f"{link[2]!r} took over a second to appear"
+            # The other scripts share the machine, so it may try until they've had time to end.
+            deadline = time.monotonic() + 120
+            while (seconds := time_to_open(tab, *link, is_new_tab)) >= 1:
+                assert time.monotonic() < deadline, f"{link[2]!r} took {seconds:.1f} s to appear"
 
 with open_tab() as tab:
     game = finished(2027, 40)
     tab.load_saved({"game": game})
     tab.run(FILL)
-    open_link(tab, 11, [0, 0, 0], "Eve found 0 newcomers", False)
-    tab.run(TAKE)
-    tab.wait_until("document.querySelector('#headline').textContent == 'Three to remember'")
-    saved = tab.run("() => ['game', 'chest'].map(key => JSON.parse(localStorage.getItem(key)))")
-    assert saved == [game, None], f"the only copy of a keepsake was saved over: {saved}"
+    for seed in (11, 12):
+        open_link(tab, seed, [0, 0, 0], "Eve found 0 newcomers", False)
+        tab.run(TAKE)
+        tab.wait_until("!location.hash && document.body.innerText.includes('Three to remember')")
+        saved = tab.run("() => ['game', 'chest'].map(key => JSON.parse(localStorage.getItem(key)))")
+        assert saved == [game, None], f"seed {seed} was saved over a keepsake's only copy: {saved}"

@@ -116,7 +116,7 @@ pub fn accept(challenge: Challenge, warned_of: Int?) -> Bool {
   if receive(challenge) { return true }
   if at_stake(challenge) is some(seed) and warned_of != seed { return false }
   if @game.mistakes() == mistakes_allowed { @game.go_on() }
-  @is_save_held = @game.phase == :finished
+  if @game.phase == :finished { @is_save_held = true }
   var next = Game(challenge.seed)
   next.join(challenge.friend)
   begin(next)
