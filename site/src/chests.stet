@@ -7,16 +7,32 @@ import ./records { Record, is_ended, record_of }
 const page_size = 12
 
 // The latest quilt is first. This is read from storage, so a record may not be of a finished game.
-pub data Chest { quilts: List<Record> = [] }
+pub data Chest { quilts: List<Record> = [], gifts: List<Gift> = [] }
 pub Chest is Json
 
-// A chest whose records haven't been read yet.
+// A keepsake that was given away. Another tab or an old save may still have its game, so the chest
+// remembers just enough to know it again.
+pub data Gift { seed: Int, touches: List<Size> }
+pub Gift is Json
+
+pub fn gift_of(quilt: Record) -> Gift {
+  claim result.seed == quilt.seed and result.touches == quilt.touches
+
+  Gift { seed: quilt.seed, touches: quilt.touches }
+}
+
+// A chest's two lists, whose items haven't been read yet. Damage to one doesn't cost the other.
 data Bundle is Json { quilts: List<json.RawJson> = [] }
+data GiftBundle is Json { gifts: List<json.RawJson> = [] }
 
 // Leaves out the malformed records. Returns none if the text isn't a list of quilts at all.
 pub fn salvage(text: Str) -> Chest? {
   bundle = try json.try_decode<Bundle>(text)
-  Chest { quilts: bundle.quilts.filter_map(quilt => json.try_decode<Record>(quilt.text())) }
+  gift_bundle = json.try_decode<GiftBundle>(text) else GiftBundle {}
+  Chest {
+    quilts: bundle.quilts.filter_map(quilt => json.try_decode<Record>(quilt.text())),
+    gifts: gift_bundle.gifts.filter_map(gift => json.try_decode<Gift>(gift.text())),
+  }
 }
 
 // The records that can be taken out as finished games.
@@ -48,7 +64,7 @@ pub fn Chest.page(self, number: Size) -> List<Game> {
 
 // A record that can't be shown would take up room in storage.
 pub fn Chest.tidy(edit self) {
-  claim @quilts == (old @quilts).filter(record => is_ended(record))
+  claim @quilts == (old @quilts).filter(record => is_ended(record)) and @gifts == old @gifts
 
   @quilts = @keepsakes()
 }
@@ -80,15 +96,21 @@ fn Chest.place_of(self, quilt: Record) -> Size? {
 
 // A quilt that's in the chest already keeps its place, and gains any friends that it lacked.
 pub fn Chest.keep(edit self, quilt: Record) {
-  // No quilt is turned away, and none is given up. Nor is a friend.
-  claim any kept in @quilts { holds_all_of(kept, quilt) }
+  // A quilt that was given away doesn't come back, and isn't forgotten.
+  spec is_gift = old @gifts.has(gift_of(quilt))
+  claim @gifts == old @gifts
+
+  // No other is turned away, and none is given up. Nor is a friend.
+  claim is_gift or any kept in @quilts { holds_all_of(kept, quilt) }
   claim every earlier in old @quilts {
     any kept in @quilts { holds_all_of(kept, earlier) }
   }
 
   // None is doubled or moved, and no other game is changed.
   spec before = old @quilts
-  claim if before.any(kept => kept.is_same_game(quilt)) {
+  claim if is_gift {
+    @quilts == before
+  } else if before.any(kept => kept.is_same_game(quilt)) {
     @quilts.size == before.size and every i, kept in @quilts {
       holds_all_of(kept, before[i]) and (kept == before[i] or kept.is_same_game(quilt))
     }
@@ -103,9 +125,25 @@ pub fn Chest.keep(edit self, quilt: Record) {
     }
   }
 
+  if @gifts.has(gift_of(quilt)) { return }
+
   // Two tabs can finish the same game.
   place = @place_of(quilt) else return @quilts.insert(0, quilt)
   for friend in quilt.friends { admit(edit @quilts[place].friends, friend) }
+}
+
+pub fn Chest.give_away(edit self, gift: Gift) {
+  // Just that game goes. The others keep their order and their friends.
+  claim @quilts
+    == (old @quilts).filter(kept => kept.seed != gift.seed or kept.touches != gift.touches)
+
+  // It's remembered along with the earlier gifts, and no other game is taken for one.
+  claim every other: Gift {
+    @gifts.has(other) == (other == gift or old @gifts.has(other))
+  }
+
+  @quilts.retain(kept => gift_of(kept) != gift)
+  if not @gifts.has(gift) { @gifts.push(gift) }
 }
 
 spec fn holds_all_of(kept: Record, quilt: Record) -> Bool {

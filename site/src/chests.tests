@@ -27,3 +27,39 @@ test "a quilt that's kept again stays in its place, with the friends of both cop
   chest.keep(Record { ..quilt, friends: [cy, bo] })
   expect chest.quilts == [latest, Record { ..quilt, friends: [bo, ann, cy] }]
 }
+
+test "only the game that's given away goes, and the others keep their order and their friends" {
+  quilts = [
+    Record { ..finished_record(11, 7), friends: [bo] },
+    Record { ..finished_record(11, 6), friends: [ann, cy] },
+    finished_record(12, 6),
+  ]
+  (place, left) = each((0, [1, 2]), (1, [0, 2]), (2, [0, 1]))
+  var chest = Chest { quilts }
+  chest.give_away(gift_of(Record { ..quilts[place], friends: [] }))
+  expect chest.quilts == left.map(i => quilts[i])
+}
+
+test "the chest won't take back a game that was given away, but takes another of the same quilt" {
+  (given, other) = (finished_record(11, 6), finished_record(11, 7))
+  var chest = Chest { quilts: if each(true, false) { [given] } else { [] } }
+  for _ in 0..2 { chest.give_away(gift_of(given)) }
+  chest.tidy()
+  for quilt in [given, Record { ..given, friends: [bo] }, other] { chest.keep(quilt) }
+  expect chest == Chest { quilts: [other], gifts: [Gift { seed: 11, touches: [0, 0, 0] }] }
+}
+
+test "a chest that was saved before there were gifts opens with none" {
+  expect json.decode<Chest>(`{"quilts":[{"seed":1,"touches":[0,0,0],"has_gone_on":true}]}`)
+    == Chest { quilts: [finished_record(1, 6)] }
+}
+
+test "damage costs no sound gift, and damaged gifts cost no keepsake" {
+  quilt = finished_record(1, 6)
+  (gifts, sound) = each<(Text, List<Gift>)>(
+    (`[7,{"seed":2,"touches":[0,0,0]},{"seed":3}]`, [Gift { seed: 2, touches: [0, 0, 0] }]),
+    ("7", []),
+  )
+  expect salvage("\{\"quilts\":[null,{json.encode(quilt)}],\"gifts\":{gifts}}")
+    == Chest { quilts: [quilt], gifts: sound }
+}
