@@ -1,3 +1,4 @@
+import widgets/dialog
 import ./games { Game, Guess }
 import ./inbox
 import ./keepsake { Keepsake }
@@ -9,6 +10,9 @@ import ./play { Play }
 import ./session
 
 with Speaker = MusicBox {}
+
+// No keepsake is given away until the player has said yes.
+claim before session.give_away(_) { dialog.confirm returned true }
 
 view Page() {
   // The tabindex lets this catch the focus when a screen and its buttons go away.

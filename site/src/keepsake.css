@@ -3,6 +3,7 @@
 
 .label { display: grid; align-content: start; gap: 0.55rem; }
 footer { display: grid; gap: 0.5rem; }
+.quietest { color: var(--faded-ink); font-size: 0.85em; font-weight: 400; }
 .placing { font-weight: 700; }
 h3 { font-size: 1.25em; font-style: italic; }
 
@@ -32,12 +33,11 @@ h3 { font-size: 1.25em; font-style: italic; }
 
 .mix-ups li { margin: 0; }
 
-/* A phone has no height to spare, so there the buttons follow the words, and share a row. */
+/* A phone has no height to spare, so there the buttons follow the words, two to a row. */
 @media (orientation: portrait) or (height < 32rem) {
   .details { min-height: 0; margin-block: 0; padding-block: 0.5rem; }
   footer { grid-template-columns: repeat(auto-fit, minmax(min(100%, 9.5rem), 1fr)); }
   footer button { padding-inline: 0.4rem; white-space: normal; }
-  footer .ghost { grid-column: 1 / -1; }
 }
 
 @media (orientation: landscape) and (height >= 32rem) {

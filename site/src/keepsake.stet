@@ -1,5 +1,6 @@
 // The screen that shows a finished quilt.
 import icons { Icon }
+import widgets/dialog
 import ./annotations { Annotations }
 import ./families { Family }
 import ./games { Game }
@@ -11,6 +12,7 @@ import ./quilt_art { QuiltArt }
 import ./register { Register }
 import ./scoreboard { Scoreboard }
 import ./sending { Sending }
+import ./session
 import ./wall { Spot, Wall }
 import ./wording
 
@@ -18,8 +20,26 @@ import ./wording
 pub view Keepsake(game: Game, children: view()) {
   var chosen: Size? = none
   var is_sending = false
+  var is_asking = false
   live layout = Layout(game.quilt.size())
   live family = Family(game.quilt.seed)
+
+  // The question goes when this keepsake does, and is put afresh if it gains a scoreboard.
+  task ask_to_give_away {
+    run while @is_asking
+    restart on game.friends.is_empty()
+
+    is_sure = await dialog.confirm(
+      "Give the {@family.surname} quilt away?",
+      detail: wording.parting(game),
+      accept: "Give it away",
+      decline: "Keep it",
+      is_destructive: true,
+    )
+
+    @is_asking = false
+    if is_sure { session.give_away(game) }
+  }
 
   <div class="room keepsake">
     <Wall layout={@layout}>
@@ -48,6 +68,7 @@ pub view Keepsake(game: Game, children: view()) {
         <button class="ghost" on.click={poster.download(game)}>
           <Icon name={icons.download}/>"Save a picture"
         </button>
+        <button class="ghost quietest" on.click={@is_asking = true}>"Give it away"</button>
       </footer>
     </section>
   </div>

@@ -4,7 +4,7 @@ import ./music_box
 import ./preferences
 import ./records { Record, record_of }
 import ./challenges { Challenge }
-import ./chests { Chest, salvage }
+import ./chests { Chest, gift_of, salvage }
 import ./families { Family }
 import ./games { Game, mistakes_allowed }
 
@@ -129,19 +129,36 @@ pub fn show(take keepsake: Game) {
 
 pub fn put_away() { @as_taken_out = none }
 
+pub fn give_away(keepsake: Game) {
+  read_all_again()
+  gift = gift_of(record_of(keepsake))
+  change_chest(it => it.give_away(gift))
+  put_away()
+  if is_given_away(@game) {
+    start_over()
+  } else if @is_save_held or @saved.has_failed {
+    // The save that's still there may be of this keepsake's game.
+    save()
+  }
+}
+
+fn is_given_away(other: Game) -> Bool { @chest.gifts.has(gift_of(record_of(other))) }
+
 fn is_current(other: Game) -> Bool { record_of(other).is_same_game(record_of(@game)) }
 
 fn keep_if_finished() {
   if @game.phase == :finished { keep_in_chest(record_of(@game)) }
 }
 
-fn keep_in_chest(record: Record) {
+fn keep_in_chest(record: Record) { change_chest(it => it.keep(record)) }
+
+fn change_chest(make_change: pure fn(edit Chest)) {
   read_chest_again()
   sound: Chest? = if @is_salvaging { @salvaged.value } else { none }
   @saved_chest.change(it => {
     if sound is some(records) { it = records }
     it.tidy()
-    it.keep(record)
+    make_change(edit it)
   })
 }
 

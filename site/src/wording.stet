@@ -99,6 +99,12 @@ pub fn summary(game: Game) -> Text {
     + "With {game.quilt.size()} patches, it’s big enough {fit(game.quilt.size())}."
 }
 
+// What giving this keepsake away would mean.
+pub fn parting(game: Game) -> Text {
+  scoreboard = if game.friends.is_empty() { "" } else { " Its scoreboard goes with it." }
+  "It will leave the cedar chest for good.{scoreboard}"
+}
+
 table fit(patches: Size) -> Str {
   0..=8   => "for a doll’s bed"
   9..=12  => "for a cradle"
