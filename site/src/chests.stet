@@ -146,6 +146,16 @@ pub fn Chest.give_away(edit self, gift: Gift) {
   if not @gifts.has(gift) { @gifts.push(gift) }
 }
 
+// The chest as it would be after these gifts.
+pub fn Chest.without(self, gifts: [Gift]) -> Chest {
+  var chest = self
+  for gift in gifts {
+    if not @gifts.has(gift) { chest.give_away(gift) }
+  }
+
+  chest
+}
+
 spec fn holds_all_of(kept: Record, quilt: Record) -> Bool {
   kept.seed == quilt.seed
     and kept.touches == quilt.touches

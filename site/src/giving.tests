@@ -1,8 +1,8 @@
 // Giving a keepsake away, as the player sees it.
 import json
 import test_tabs { BrowserTab, css, open_tab, role, wait }
-import ./chests { Chest }
-import ./helpers { ann, bo, finished_record, game_of, joined, played }
+import ./chests { Chest, gift_of }
+import ./helpers { ann, bo, finished, finished_record, game_of, joined, played }
 import ./music_box { Speaker }
 import ./player { Silence, chest_sizes, finish, headline, link_of, open_game, saves, tally }
 import ./records { Record, record_of }
@@ -192,4 +192,142 @@ test "a double click doesn't answer the question that it opens" {
   tab.double_click("Give it away")
   wait(1s)
   expect headline(tab) == "The Fairweather Family Quilt"
+}
+
+test "a yes in one tab closes the other's question, and its next keepsake doesn't undo the gift" {
+  set_time_limit(120s)
+  first = open_with_chest(thirteen())
+  second = another_tab()
+  for tab in [first, second] {
+    take_out(tab, 1)
+    ask(tab)
+    expect question(tab) == ["Give the Alder quilt away?", for_good]
+  }
+
+  say_yes(first)
+  for tab in [first, second] {
+    expect headline(tab) == "Silas is born" and tab.count(css("dialog[open], [role=alert]")) == 0
+    expect pages(tab) == [
+      "Bellamy Quill Ibarra Sutter Kowalski Okafor Marlowe Ibarra Rosen Okafor Sutter Fairweather",
+    ]
+  }
+
+  clara = played(2027, []).quilt.patches[0].design.description()
+  for next in ["Welcome the next baby", "Welcome the next baby", "See the keepsake"] {
+    player.touch(second, clara)
+    second.click(next)
+    wait(2s)
+  }
+
+  expect pages(second) == [
+    "Marlowe Bellamy Quill Ibarra Sutter Kowalski Okafor Marlowe Ibarra Rosen Okafor Sutter",
+    "Fairweather",
+  ]
+  expect chest_sizes(second)[0] == "8 patches"
+}
+
+test "two tabs that are asking about different keepsakes each give away their own" {
+  first = open_with_chest(thirteen()[..4])
+  second = another_tab()
+  for (tab, place) in [(first, 0), (second, 2)] {
+    take_out(tab, place)
+    ask(tab)
+  }
+
+  say_yes(first)
+  expect question(second) == ["Give the Quill quilt away?", for_good]
+  say_yes(second)
+  for tab in [first, second] { expect pages(tab) == ["Alder Ibarra"] }
+}
+
+test "every tab begins the same new quilt when the one that was just finished is given away" {
+  first = open_game(played(2027, []))
+  _ = finish(first, [0, 0, 0])
+  second = another_tab()
+  ask(second)
+  give_away(first)
+  expect headline(second) == "Three to remember" and second.screen() == first.screen()
+  expect chest_sizes(second) == []
+}
+
+test "the question goes if another tab begins a new quilt, and the keepsake stays" {
+  first = open_game(finished(2027, 6))
+  ask(first)
+  another_tab().click("Begin a new quilt")
+  expect question(first) == [] and chest_sizes(first) == ["6 patches"]
+}
+
+test "the question warns of a scoreboard that another tab has just begun" {
+  tab = open_with_chest([record_of(game_of(ann))])
+  take_out(tab, 0)
+  ask(tab)
+  _ = open_tab(link_of(bo), browser: "seed 2027")
+  expect question(tab)
+    == ["Give the Fairweather quilt away?", "{for_good} Its scoreboard goes with it."]
+  say_yes(tab)
+  expect saved_quilts(tab) == []
+}
+
+// The text of a chest that has these quilts, and has given one away.
+fn after_giving(given: Record, quilts: List<Record> = []) -> Text {
+  json.encode(Chest { quilts, gifts: [gift_of(given)] })
+}
+
+test "a tab that slept through a gift doesn't bring it back, whatever it does next" {
+  given = finished_record(2027, 6)
+  tab = open_with_chest([given])
+  tab.store(:local, "game", json.encode(given))
+  tab.store(:local, "chest", after_giving(given), is_heard: false)
+  if each(true, false) { tab.store(:local, "game", `{"seed":1}`, is_heard: false) }
+  match each(0..4) {
+    0 => tab.click("Begin a new quilt")
+    1 => give_away(tab)
+    2 => tab.reload()
+    else => {
+      tab.hide()
+      tab.show()
+    }
+  }
+
+  expect headline(tab) == "Three to remember" and chest_sizes(tab) == []
+  _ = finish(tab, [3, 0, 0, 0])
+  expect chest_sizes(tab) == ["7 patches"]
+}
+
+test "a yes in a tab that has slept costs nothing that another tab has saved since" {
+  tab = open_game(finished(2027, 6))
+  ask(tab)
+  quilts = [finished_record(1, 7), record_of(finished(2027, 6))]
+  tab.store(:local, "chest", json.encode(Chest { quilts }), is_heard: false)
+  tab.store(:local, "game", `{"seed":2,"touches":[3]}`, is_heard: false)
+  say_yes(tab)
+  tab.reload()
+  expect tally(tab) == ["4", "1", "0 of 3"] and saved_quilts(tab) == quilts[..1]
+}
+
+test "an old save of a game that was given away doesn't open" {
+  given = finished_record(11, 6)
+  tab = open_with_chest([])
+  tab.store(:local, "chest", after_giving(given))
+  tab.store(:local, "game", json.encode(Record { ..given, has_gone_on: each(true, false) }))
+  for _ in 0..2 {
+    expect headline(tab) == "Three to remember"
+    tab.reload()
+  }
+}
+
+test "a tab whose chest couldn't be saved still loses what another gives away" {
+  first = open_with_chest(thirteen()[..2])
+  first.store(:local, "game", `{"seed":2027,"touches":[0,0,0]}`)
+  first.set_storage_full(true)
+  first.click("See the keepsake")
+  wait(2s)
+  first.set_storage_full(false)
+  second = another_tab()
+  take_out(first, 1)
+  take_out(second, 0)
+  give_away(second)
+  expect headline(first) == "The Marlowe Family Quilt" and pages(first) == ["Marlowe Alder"]
+  first.click("Begin a new quilt")
+  expect not saved_quilts(second).has(thirteen()[0])
 }

@@ -22,7 +22,15 @@ live is_salvaging = @saved_chest.is_unreadable and not @saved_chest.has_failed
 
 pub var game = @saved.value?.replay() else new_game()
 pub live family = Family(@game.quilt.seed)
-pub live chest = if @is_salvaging { @salvaged.value } else { @saved_chest.value }
+
+// After a failed save, `saved_chest` no longer hears what other tabs give away, but `salvaged` does.
+pub live chest = if @is_salvaging {
+  @salvaged.value
+} else if @saved_chest.has_failed {
+  @saved_chest.value.without(@salvaged.value.gifts)
+} else {
+  @saved_chest.value
+}
 
 // After its third mistake a quilt is on its way to the chest, and can't be thrown away.
 pub live can_unpick = @game.phase is :seeking | :answered and @game.mistakes() < mistakes_allowed
@@ -186,6 +194,20 @@ fn follow_other_tab() {
 
   // A friend who joins doesn't interrupt the resewing.
   if is_current(theirs) { @game = theirs } else { switch_to(theirs) }
+}
+
+task put_away_gift {
+  run while @as_taken_out is some(keepsake) and is_given_away(keepsake)
+
+  put_away()
+}
+
+// The tab that gave this game away saves the next one, so this doesn't. If that save hasn't come,
+// the quilt that's begun here stands in for it.
+task leave_gift {
+  run while is_given_away(@game)
+
+  switch_to(new_game())
 }
 
 // A browser may freeze a hidden tab, which then misses what the others save.
