@@ -1,5 +1,5 @@
 // A finished game as it's sent to a friend, in the part of a link that follows the #.
-import ./chests { Chest }
+import ./chests { Chest, Gift }
 import ./friends { Friend, name_from }
 import ./games { Game, mistakes_allowed, wrong_guesses }
 import ./records { Record, is_ended, is_record_of, record_of }
@@ -16,19 +16,22 @@ pub fn Challenge.fragment(self) -> Text {
 }
 
 // Where a link's friend belongs.
-pub type Destination = game | keepsake(Record) | new_quilt
+pub type Destination = game | keepsake(Record) | given_away | new_quilt
 
 pub fn Challenge.destination(self, game: Game, chest: Chest) -> Destination {
   claim (result == :game) == (game.quilt.seed == @seed)
   claim if result is :keepsake(record) { chest.earliest(@seed) == record }
 
-  // Nobody is invited to a quilt that they're on or have finished, and anybody else is.
-  claim (result == :new_quilt)
-    == (game.quilt.seed != @seed
-      and every kept in chest.quilts { kept.seed != @seed or not is_ended(kept) })
+  // Nobody is invited to a quilt that they're on or have finished, even if they've given it away,
+  // and anybody else is.
+  spec is_absent = game.quilt.seed != @seed
+    and every kept in chest.quilts { kept.seed != @seed or not is_ended(kept) }
+  claim (result == :new_quilt) == (is_absent and every gift in chest.gifts { gift.seed != @seed })
+  claim (result == :given_away) == (is_absent and any gift in chest.gifts { gift.seed == @seed })
 
   if game.quilt.seed == @seed { return :game }
-  if chest.earliest(@seed) is some(record) { :keepsake(record) } else { :new_quilt }
+  if chest.earliest(@seed) is some(record) { return :keepsake(record) }
+  if chest.gifts.any(gift => gift.seed == @seed) { :given_away } else { :new_quilt }
 }
 
 // The player who has this name sent it themselves, from any of their games of the quilt.
@@ -37,11 +40,13 @@ pub fn Challenge.is_own(self, name: Str, game: Game, chest: Chest) -> Bool {
   claim result
     == (@friend.name == name
       and (is_record_of(sent, game)
-        or any kept in chest.quilts { kept.seed == sent.seed and kept.touches == sent.touches }))
+        or (any kept in chest.quilts { kept.seed == sent.seed and kept.touches == sent.touches })
+        or any gift in chest.gifts { gift.seed == sent.seed and gift.touches == sent.touches }))
 
   self == challenge_from(game, name)
     or (@friend.name == name
-      and chest.quilts.any(kept => kept.seed == @seed and kept.touches == @friend.touches))
+      and (chest.quilts.any(kept => kept.seed == @seed and kept.touches == @friend.touches)
+        or chest.gifts.has(Gift { seed: @seed, touches: @friend.touches })))
 }
 
 // Taking the challenge would throw away a quilt that the player has begun.

@@ -2,9 +2,11 @@
 import json
 import test_tabs { BrowserTab, css, open_tab, role, wait }
 import ./chests { Chest, gift_of }
-import ./helpers { ann, bo, finished, finished_record, game_of, joined, played }
+import ./helpers { ann, bo, dee, finished, finished_record, game_of, joined, played }
 import ./music_box { Speaker }
-import ./player { Silence, chest_sizes, finish, headline, link_of, open_game, saves, tally }
+import ./player {
+  Silence, chest_sizes, finish, headline, link_of, open_game, saves, scoreboard, tally,
+}
 import ./records { Record, record_of }
 
 with test_tabs, Speaker = Silence {}
@@ -330,4 +332,45 @@ test "a tab whose chest couldn't be saved still loses what another gives away" {
   expect headline(first) == "The Marlowe Family Quilt" and pages(first) == ["Marlowe Alder"]
   first.click("Begin a new quilt")
   expect not saved_quilts(second).has(thirteen()[0])
+}
+
+const fairweather_is_gone = "You gave the Fairweather quilt away"
+
+test "a link neither brings back a quilt that was given away, nor lets it be played again" {
+  tab = open_with_chest(thirteen()[12..])
+  tab.store(:local, "name", `"Ann"`)
+  take_out(tab, 0)
+  give_away(tab)
+  before = (saves(tab), tab.screen())
+  tab.visit(link_of(each(ann, bo)))
+  expect question(tab) == [
+    fairweather_is_gone,
+    "Nothing has changed. A quilt that you’ve finished can’t be played again.",
+  ]
+  tab.click("Close")
+  expect (saves(tab), tab.screen()) == before
+
+  // The next link takes the notice's place.
+  tab.visit(link_of(bo))
+  tab.visit(link_of(bo).replace("quilt=11", each("quilt=12", "quilt=abc")))
+  expect tab.count(css("dialog[open]")) == 1 and not tab.is_visible(fairweather_is_gone)
+}
+
+test "an invitation doesn't restart a quilt that another tab has since finished and given away" {
+  tab = open_with_chest([])
+  tab.visit(link_of(bo))
+  tab.store(:local, "chest", after_giving(record_of(game_of(ann))), is_heard: each(true, false))
+  tab.click("Take the challenge")
+  expect tab.is_visible(fairweather_is_gone) and tab.address() == "/"
+  tab.click("Close")
+  expect headline(tab) == "Silas is born"
+}
+
+test "friends still join another game of that quilt, but the player's own link adds nobody" {
+  tab = open_with_chest([record_of(game_of(dee)), record_of(game_of(ann))])
+  tab.store(:local, "name", `"Ann"`)
+  take_out(tab, 1)
+  give_away(tab)
+  for friend in [ann, bo] { tab.visit(link_of(friend)) }
+  expect scoreboard(tab) == ["1 Bo 7", "2 You 0"] and saved_quilts(tab).size == 1
 }

@@ -5,6 +5,9 @@ import ./session
 
 pub var is_link_damaged = false
 
+// The seed of a link's quilt, if the player has given that away.
+pub var given_away: Int? = none
+
 // Its link stays in the address until the player answers, so a reload asks again.
 pub var invitation: Challenge? = none
 
@@ -21,25 +24,34 @@ task open_link {
     :no_link => {}
     :damaged => {
       @is_link_damaged = true
+      @given_away = none
       clear_address()
     }
     :challenge(challenge) => {
       @is_link_damaged = false
-      if session.receive(challenge) { finish_following() } else { @invitation = challenge }
+      @given_away = none
+      if session.receive(challenge) { finish_following(challenge) } else { @invitation = challenge }
     }
   }
 }
 
 pub fn dismiss_damage() { @is_link_damaged = false }
 
+pub fn dismiss_given_away() { @given_away = none }
+
 pub fn accept(challenge: Challenge, warned_of: Int?) {
-  if session.accept(challenge, warned_of) { finish_following() }
+  if session.accept(challenge, warned_of) { finish_following(challenge) }
 }
 
 pub fn decline() { clear_address() }
 
-fn finish_following() {
-  @links_followed += 1
+fn finish_following(challenge: Challenge) {
+  if challenge.destination(session.game, session.chest) == :given_away {
+    @given_away = challenge.seed
+  } else {
+    @links_followed += 1
+  }
+
   clear_address()
 }
 

@@ -15,6 +15,15 @@ pub view Notices() {
       <footer><button class="primary" on.click={inbox.dismiss_damage()}>"Close"</button></footer>
     </dialog.Dialog>
   }
+  if inbox.given_away is some(seed) { <GivenAway seed={seed} on.close={inbox.dismiss_given_away()}/> }
+}
+
+view GivenAway(seed: Int, on.close) {
+  <dialog.Dialog class="notice" aria-label="A quilt that you gave away" on.close={on.close()}>
+    <h2>"You gave the {Family(seed).surname} quilt away"</h2>
+    <p>"Nothing has changed. A quilt that you’ve finished can’t be played again."</p>
+    <footer><button class="primary" on.click={on.close()}>"Close"</button></footer>
+  </dialog.Dialog>
 }
 
 view Invitation(challenge: Challenge) {

@@ -85,8 +85,8 @@ pub fn unpick(seed: Int) {
   if @can_unpick and @game.quilt.seed == seed { start_over() }
 }
 
-// Has the friend join the quilt that the player is on, or else its keepsake. Returns false, and
-// changes nothing, if the quilt is new to the player.
+// Has the friend join the quilt that the player is on, or else its keepsake, unless that has been
+// given away. Returns false, and changes nothing, if the quilt is new to the player.
 pub fn receive(challenge: Challenge) -> Bool {
   read_all_again()
   is_own = challenge.is_own(preferences.name, @game, @chest)
@@ -107,6 +107,7 @@ pub fn receive(challenge: Challenge) -> Bool {
 
       show(record.keepsake() else panic("it's a keepsake"))
     }
+    :given_away => {}
     :new_quilt => return false
   }
 
