@@ -7,8 +7,13 @@ footer { display: grid; gap: 0.5rem; }
 .placing { font-weight: 700; }
 h3 { font-size: 1.25em; font-style: italic; }
 
-/* It's tall enough for any patch's story, so the buttons below it stay still. */
-.details {
+/* Every story lies unseen behind the one that's shown, so there's just room for the longest, and the
+   buttons below stay still. */
+.stories { display: grid; }
+.spacer { visibility: hidden; }
+
+.details, .spacer {
+  grid-area: 1 / 1;
   display: grid;
   align-content: center;
   gap: 0.5rem;
@@ -33,9 +38,17 @@ h3 { font-size: 1.25em; font-style: italic; }
 
 .mix-ups li { margin: 0; }
 
-/* A phone has no height to spare, so there the buttons follow the words, two to a row. */
+/* A phone has no height to spare. A short story is spread out, so that it leaves no blank band, and
+   the buttons go two to a row. */
 @media (orientation: portrait) or (height < 32rem) {
-  .details { min-height: 0; margin-block: 0; padding-block: 0.5rem; }
+  .details, .spacer {
+    align-content: space-evenly;
+    gap: 0.25rem;
+    min-height: 0;
+    margin-block: 0;
+    padding-block: 0.25rem;
+  }
+
   footer { grid-template-columns: repeat(auto-fit, minmax(min(100%, 9.5rem), 1fr)); }
   footer button { padding-inline: 0.4rem; white-space: normal; }
 }

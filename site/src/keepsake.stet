@@ -59,8 +59,14 @@ pub view Keepsake(game: Game, children: view()) {
       <h2 id="headline">"The {@family.surname} Family Quilt"</h2>
       <p class="summary">{wording.summary(game)}</p>
       if not game.friends.is_empty() { <p class="placing">"You came {wording.placing(game)}."</p> }
-      <div class="details" aria-live="polite">
-        if @chosen is some(number) { <PatchStory game={game} number={number}/> } else { <Key/> }
+      <div class="stories">
+        <div class="details" aria-live="polite">
+          if @chosen is some(number) { <PatchStory game={game} number={number}/> } else { <Key/> }
+        </div>
+        <div class="spacer"><Key/></div>
+        for number in 0..game.quilt.size() {
+          <div class="spacer"><PatchStory game={game} number={number} has_picture={false}/></div>
+        }
       </div>
       <footer>
         children()
@@ -100,11 +106,11 @@ view Key() {
   <p class="hint">"Touch any patch for its story."</p>
 }
 
-view PatchStory(game: Game, number: Size) {
+view PatchStory(game: Game, number: Size, has_picture: Bool = true) {
   live family = Family(game.quilt.seed)
 
   <h3>"{@family.name(number)}, born {@family.year(number)}"</h3>
-  <Portrait quilt={game.quilt} number={number}/>
+  <Portrait quilt={game.quilt} number={number} has_picture={has_picture}/>
   <p class="history">
     "Familiar for {wording.rounds(rounds_familiar(game.guesses, number))}. "
     {wording.confusions(game.guesses, number, @family)}

@@ -15,7 +15,9 @@ pub view Notices() {
       <footer><button class="primary" on.click={inbox.dismiss_damage()}>"Close"</button></footer>
     </dialog.Dialog>
   }
-  if inbox.given_away is some(seed) { <GivenAway seed={seed} on.close={inbox.dismiss_given_away()}/> }
+  if inbox.given_away is some(seed) {
+    <GivenAway seed={seed} on.close={inbox.dismiss_given_away()}/>
+  }
 }
 
 view GivenAway(seed: Int, on.close) {

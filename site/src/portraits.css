@@ -5,6 +5,8 @@
   gap: 1rem;
 }
 
+.no-picture { aspect-ratio: 1; }
+
 .mix-up {
   display: grid;
   grid-template-columns: repeat(2, minmax(0, 7.5rem));

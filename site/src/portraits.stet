@@ -5,11 +5,12 @@ import ./patch_art { Swatch }
 import ./quilts { Quilt }
 import ./wording
 
-pub view Portrait(quilt: Quilt, number: Size) {
+// Without its picture, it's quicker to draw and takes the same room.
+pub view Portrait(quilt: Quilt, number: Size, has_picture: Bool = true) {
   live design = quilt.patches[number].design
 
   <div class="portrait">
-    <Swatch design={@design}/>
+    if has_picture { <Swatch design={@design}/> } else { <div class="no-picture"></div> }
     <p>
       <b>"{@design.description()}. "</b>{wording.origin(quilt.patches, number, Family(quilt.seed))}
     </p>

@@ -23,7 +23,8 @@ live is_salvaging = @saved_chest.is_unreadable and not @saved_chest.has_failed
 pub var game = @saved.value?.replay() else new_game()
 pub live family = Family(@game.quilt.seed)
 
-// After a failed save, `saved_chest` no longer hears what other tabs give away, but `salvaged` does.
+// After a failed save, `saved_chest` no longer hears what other tabs give away, but `salvaged`
+// does.
 pub live chest = if @is_salvaging {
   @salvaged.value
 } else if @saved_chest.has_failed {

@@ -1,7 +1,7 @@
 import test_tabs { BoundingBox, BrowserTab, css, wait }
 import ./friends { Friend }
 import ./games { Game }
-import ./helpers { ann, bo, finished, flawless, joined, place_of, played }
+import ./helpers { ann, bo, finished, finished_record, flawless, joined, place_of, played }
 import ./music_box { Speaker }
 import ./player { Silence, open_game }
 
@@ -164,4 +164,43 @@ test "on a phone, the keepsake's card has no blank bands, and its buttons are in
   if each(false, true) { tab.click("Clara’s patch") }
   words = tab.bounding_boxes(css(".details > *")).sum(part => part.height)
   expect tab.bounding_box(css(".details")).height < words + 40.0
+}
+
+// The boxes of these parts, as they'd be if the page weren't scrolled.
+fn places_on_page(tab: BrowserTab, parts: Str) -> List<BoundingBox> {
+  top = tab.bounding_box(css("main")).y
+  tab.bounding_boxes(css(parts)).map(box => BoundingBox { ..box, y: box.y - top })
+}
+
+test "on a phone, touching each patch in turn moves no button, and leaves no blank band" {
+  set_time_limit(240s)
+  (width, height) = each((390, 780), (320, 480), (568, 280))
+  tab = open_game(finished_record(11, 20).keepsake() else panic("it's finished"))
+  tab.resize(width, height)
+  buttons = places_on_page(tab, ".keepsake footer button")
+  expect buttons.size == 4
+  if width == 390 { expect buttons.all(box => box.y + box.height <= 780.0) }
+  for place in 0..20 {
+    tab.click(css("#place-{place}"))
+    expect places_on_page(tab, ".keepsake footer button") == buttons
+    expect not tab.overflows_horizontally(css("html, .keepsake .label"))
+
+    // No gap is as tall as a line and a half.
+    story = tab.bounding_box(css(".details"))
+    var bottom = story.y
+    for part in tab.bounding_boxes(css(".details > *")) {
+      expect 0.0 < part.y - bottom < 30.0
+      bottom = part.y + part.height
+    }
+
+    expect 0.0 < story.y + story.height - bottom < 30.0
+  }
+}
+
+test "the question about giving a keepsake away fits a small phone" {
+  set_time_limit(120s)
+  (tab, screen) = small_phone_showing(joined(finished(11, 20), [bo]))
+  tab.click("Give it away")
+  expect not tab.overflows_horizontally(css("html, dialog"))
+  expect tab.bounding_boxes(css("dialog, dialog button")).all(box => holds(screen, box))
 }
