@@ -1,4 +1,5 @@
 import widgets/dialog
+import ./chests { Chest }
 import ./games { Game, Guess }
 import ./inbox
 import ./keepsake { Keepsake }
@@ -13,6 +14,7 @@ with Speaker = MusicBox {}
 
 // No keepsake is given away until the player has said yes.
 claim before session.give_away(_) { dialog.confirm returned true }
+claim never uses Chest.give_away except [session.give_away]
 
 view Page() {
   // The tabindex lets this catch the focus when a screen and its buttons go away.

@@ -99,6 +99,9 @@ pub fn Chest.keep(edit self, quilt: Record) {
   // A quilt that was given away doesn't come back, and isn't forgotten.
   spec is_gift = old @gifts.has(gift_of(quilt))
   claim @gifts == old @gifts
+  claim every game: Gift {
+    if is_gone(old self, game) { is_gone(self, game) }
+  }
 
   // No other is turned away, and none is given up. Nor is a friend.
   claim is_gift or any kept in @quilts { holds_all_of(kept, quilt) }
@@ -142,18 +145,29 @@ pub fn Chest.give_away(edit self, gift: Gift) {
     @gifts.has(other) == (other == gift or old @gifts.has(other))
   }
 
+  claim is_gone(self, gift)
+
   @quilts.retain(kept => gift_of(kept) != gift)
   if not @gifts.has(gift) { @gifts.push(gift) }
 }
 
 // The chest as it would be after these gifts.
 pub fn Chest.without(self, gifts: [Gift]) -> Chest {
-  var chest = self
-  for gift in gifts {
-    if not @gifts.has(gift) { chest.give_away(gift) }
+  claim result.quilts == @quilts.filter(kept => not gifts.has(gift_of(kept)))
+  claim every gift: Gift {
+    result.gifts.has(gift) == (@gifts.has(gift) or gifts.has(gift))
   }
 
-  chest
+  Chest {
+    quilts: @quilts.filter(kept => not gifts.has(gift_of(kept))),
+    gifts: @gifts + gifts.filter(gift => not @gifts.has(gift)),
+  }
+}
+
+// The chest has given this game away, and has no copy of it, whoever has joined.
+spec fn is_gone(chest: Chest, game: Gift) -> Bool {
+  chest.gifts.has(game)
+    and every kept in chest.quilts { kept.seed != game.seed or kept.touches != game.touches }
 }
 
 spec fn holds_all_of(kept: Record, quilt: Record) -> Bool {
