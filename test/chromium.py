@@ -14,6 +14,17 @@ import tempfile
 import threading
 import time
 
+# Fills the storage, so that a saved text can be replaced but can't grow.
+FILL = """() => {
+  let filler = ""
+  for (let step = 1 << 23; step >= 1; step >>= 1) {
+    try {
+      localStorage.setItem("filler", filler + "x".repeat(step))
+      filler += "x".repeat(step)
+    } catch {}
+  }
+}"""
+
 
 class QuietHandler(http.server.SimpleHTTPRequestHandler):
     def log_message(self, *_):
@@ -93,6 +104,10 @@ class Tab:
 def flawless(seed, rounds, has_gone_on):
     """A saved game that has had no mistakes."""
     return {"seed": seed, "touches": list(range(3, 3 + rounds)), "has_gone_on": has_gone_on}
+
+
+def finished(seed, found):
+    return {"seed": seed, "touches": [*range(3, 3 + found), 0, 0, 0], "has_gone_on": True}
 
 
 def find_chromium():

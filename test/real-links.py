@@ -5,25 +5,10 @@ import sys
 import time
 
 sys.dont_write_bytecode = True
-from chromium import open_tab
+from chromium import FILL, finished, open_tab
 
 TAKE = """() => [...document.querySelectorAll("dialog button")]
   .find(it => it.textContent == "Take the challenge").click()"""
-
-# Leaves room for the game's record to be replaced, but not for the chest to gain one.
-FILL = """() => {
-  let filler = ""
-  for (let step = 1 << 23; step >= 1; step >>= 1) {
-    try {
-      localStorage.setItem("filler", filler + "x".repeat(step))
-      filler += "x".repeat(step)
-    } catch {}
-  }
-}"""
-
-
-def finished(seed, found):
-    return {"seed": seed, "touches": [*range(3, 3 + found), 0, 0, 0], "has_gone_on": True}
 
 
 def go_to(tab, url):

@@ -5,7 +5,8 @@ import ./chests { Chest, gift_of }
 import ./helpers { ann, bo, dee, finished, finished_record, game_of, joined, played }
 import ./music_box { Speaker }
 import ./player {
-  Silence, chest_sizes, finish, headline, link_of, open_game, saves, scoreboard, tally,
+  Silence, ask, chest_sizes, finish, give_away, headline, link_of, open_game, saves, say_yes,
+  scoreboard, take_out, tally,
 }
 import ./records { Record, record_of }
 
@@ -28,22 +29,6 @@ fn open_with_chest(quilts: List<Record>) -> BrowserTab {
 }
 
 fn another_tab() -> BrowserTab { open_tab("/", browser: "seed 2027") }
-
-// The latest keepsake is in place 0.
-fn take_out(tab: BrowserTab, place: Int) {
-  tab.click("Cedar chest")
-  for _ in 0..place / 12 { tab.click("Older") }
-  tab.click(css("dialog li:nth-child({place % 12 + 1}) button"))
-}
-
-fn ask(tab: BrowserTab) { tab.click(css(".keepsake button", text: "Give it away")) }
-
-fn say_yes(tab: BrowserTab) { tab.click(css("dialog button", text: "Give it away")) }
-
-fn give_away(tab: BrowserTab) {
-  ask(tab)
-  say_yes(tab)
-}
 
 fn question(tab: BrowserTab) -> List<Text> { tab.texts(css("dialog[open] :is(h2, p)")) }
 

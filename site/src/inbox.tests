@@ -6,7 +6,8 @@ import ./friends { Friend }
 import ./helpers { ann, bo, cy, dee, finished_record, game_of, joined, played }
 import ./music_box { Speaker }
 import ./player {
-  Silence, chest_sizes, headline, link_of, open_game, patches, saves, scoreboard, tally,
+  Silence, chest_sizes, give_away, headline, link_of, open_game, patches, saves, scoreboard,
+  take_out, tally,
 }
 import ./records { Record, record_of }
 
@@ -167,10 +168,10 @@ test "a name reaches the screen just as it was typed" {
   expect tab.texts(css(".report")) == ["{name} found it."]
 }
 
-type Step = link | find | miss | reload | other_tab
+type Step = link | find | miss | reload | other_tab | give
 
 // What the README's rules say should be saved.
-data Model { game: Record, chest: List<Record> = [] }
+data Model { game: Record, chest: List<Record> = [], seeds_given: List<Int> = [] }
 
 fn Model.mistakes(self) -> Int {
   List.filled_by(@game.touches.size, round => @game.touches[round] != round + 3).count(it => it)
@@ -181,24 +182,37 @@ fn Model.open(edit self, seed: Int, friend: Friend, is_taken: Bool) {
     if not @game.friends.has(friend) { @game.friends.push(friend) }
   } else if @chest.find_where(kept => kept.seed == seed) is some(i) {
     if not @chest[i].friends.has(friend) { @chest[i].friends.push(friend) }
-  } else if is_taken {
+  } else if is_taken and not @seeds_given.has(seed) {
     if @mistakes() == 3 { @chest.insert(0, Record { ..@game, has_gone_on: true }) }
     @game = Record { seed, friends: [friend] }
   }
 }
 
-test "random runs of links and guesses, in two tabs, save what a plain model does" {
+test "random runs of links, guesses and gifts, in two tabs, save what a plain model does" {
   set_time_limit(240s)
-  var rng = random.new(each(0..16))
+  run = each(0..24)
+  var rng = random.new(run)
   var model = Model { game: Record { seed: 11, touches: [0, 0] } }
   var tab = open_game(played(11, [0, 0])), other = open_tab("/", browser: "seed 11")
+
+  // The later runs begin with some keepsakes, and are the ones that give any away.
+  has_gifts = run >= 16
+  if has_gifts {
+    model.chest = [103, 12, 108].map(seed => finished_record(seed, 6))
+    tab.store(:local, "chest", json.encode(Chest { quilts: model.chest }))
+    other.reload()
+  }
+
+  steps = Step.all.filter(step => has_gifts or step != :give)
   for _ in 0..20 {
-    step = if rng.below(3) == 0 { Step.link } else { Step.all[rng.below(Step.all.size)] }
+    step = if rng.below(3) == 0 { Step.link } else { steps[rng.below(steps.size)] }
     match step {
       :link => {
         friend = [ann, bo, cy, dee][rng.below(4)]
         (seed, is_taken) = (11 + rng.below(2), rng.below(3) == 0)
-        is_new = seed != model.game.seed and model.chest.all(kept => kept.seed != seed)
+        is_given = model.seeds_given.has(seed)
+        is_new =
+          seed != model.game.seed and model.chest.all(kept => kept.seed != seed) and not is_given
         tab.visit(link_of(friend).replace("quilt=11", "quilt={seed}"))
         expect tab.count(css("#invitation")) == Int(is_new)
         expect tab.count(css(".at-stake")) == Int(is_new and model.mistakes() < 3)
@@ -206,6 +220,7 @@ test "random runs of links and guesses, in two tabs, save what a plain model doe
           tab.click(if is_taken { "Take the challenge" } else { "Not now" })
         }
 
+        if is_given { tab.click("Close") }
         if tab.is_visible("Put it back in the chest") { tab.click("Put it back in the chest") }
         model.open(seed, friend, is_taken)
       }
@@ -214,6 +229,12 @@ test "random runs of links and guesses, in two tabs, save what a plain model doe
         quilt = (model.game.replay() else panic("it's a game")).quilt
         _ = player.next_birth(tab)
         player.touch(tab, quilt.patches[model.game.touches.last() else 0].design.description())
+      }
+      :give => if not model.chest.is_empty() {
+        place = rng.below(model.chest.size)
+        for either in [other, tab] { take_out(either, place) }
+        give_away(tab)
+        model.seeds_given.push(model.chest.remove(place).seed)
       }
       :reload => tab.reload()
       :other_tab => (tab, other) = (other, tab)

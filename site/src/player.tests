@@ -83,6 +83,23 @@ pub fn chest_sizes(tab: BrowserTab) -> List<Text> {
   sizes
 }
 
+// The latest keepsake is in place 0.
+pub fn take_out(tab: BrowserTab, place: Int) {
+  tab.click("Cedar chest")
+  for _ in 0..place / 12 { tab.click("Older") }
+  tab.click(css("dialog li:nth-child({place % 12 + 1}) button"))
+}
+
+// Has the page ask whether to give away the keepsake that it shows.
+pub fn ask(tab: BrowserTab) { tab.click(css(".keepsake button", text: "Give it away")) }
+
+pub fn say_yes(tab: BrowserTab) { tab.click(css("dialog button", text: "Give it away")) }
+
+pub fn give_away(tab: BrowserTab) {
+  ask(tab)
+  say_yes(tab)
+}
+
 // Each row's place, name and score.
 pub fn scoreboard(tab: BrowserTab) -> List<Text> { tab.texts(css(".scoreboard tbody tr")) }
 
