@@ -331,7 +331,8 @@ test "an open chest shows the sound records of whatever another tab saves" {
 }
 
 test "text that isn't a list of quilts is set aside whole, and the chest starts again" {
-  text: Text = each("nonsense", "[]", `{"quilts":7}`, chest_of(2, 7).replace("}]}", "}]"))
+  whole = chest_of(2, 7)
+  text: Text = each("nonsense", "[]", `{"quilts":7}`, whole.first_bytes(whole.size - 1))
   tab = open_with_chest(text)
   expect chest_sizes(tab) == []
   see_keepsake_and_reload(tab)
