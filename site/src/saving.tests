@@ -1,8 +1,10 @@
 // Saving, with several tabs and with storage that's sometimes full.
 import json
+import random
 import test_tabs { BrowserTab, css, open_tab, wait }
 import ./chests { Chest }
-import ./helpers { ann, finished_record }
+import ./friends { Friend }
+import ./helpers { ann, dee, finished_record }
 import ./music_box { Speaker }
 import ./player { Silence, finish, give_away, headline, link_of, take_out, tally }
 import ./records { Record }
@@ -75,4 +77,58 @@ test "a tab that couldn't save a keepsake saves a gift, though another has chang
   give_away(first)
   first.reload()
   expect surnames(first) == ["Marlowe", "Bellamy"]
+}
+
+fn saved_chest(tab: BrowserTab) -> Chest {
+  json.decode<Chest>(tab.stored(:local, "chest") else `{}`)
+}
+
+fn open_link(tab: BrowserTab, seed: Int, friend: Friend) {
+  tab.visit(link_of(friend).replace("quilt=11", "quilt={seed}"))
+}
+
+// Takes Dee's challenge to this quilt, and plays it to its keepsake.
+fn finish_challenge(tab: BrowserTab, seed: Int) {
+  open_link(tab, seed, dee)
+  tab.click("Take the challenge")
+  _ = finish(tab, [0, 0, 0])
+}
+
+// Each keepsake's seed, and its friends' names. Both are sorted.
+fn contents(quilts: [Record]) -> List<(Int, List<Text>)> {
+  quilts.map(quilt => (quilt.seed, quilt.friends.map(friend => friend.name).sorted())).sorted()
+}
+
+test "whichever tab does what, and whenever storage is full, the chest ends up with all of it" {
+  set_time_limit(240s)
+  var rng = random.new(each(0..20))
+  var quilts = [100, 101, 102].map(seed => finished_record(seed, 6))
+  (first, second) = two_tabs(Record { seed: 2027 }, quilts)
+  tabs = [first, second]
+
+  // A tab is only sure to have the first keepsakes, and those that it has finished.
+  var known = [[100, 101, 102].list(), [100, 101, 102].list()]
+  for step in 0..10 {
+    // Each tab has the last of its moves when there's room.
+    is_last = step >= 8
+    who = if is_last { step % 2 } else { rng.below(2) }
+    first.set_storage_full(not is_last and rng.below(2) == 0)
+    place = rng.below(quilts.size + 2)
+    if not is_last and place < quilts.size and known[who].has(quilts[place].seed) {
+      friend = Friend { ..ann, name: "Friend {step}" }
+      open_link(tabs[who], quilts[place].seed, friend)
+      quilts[place].friends.push(friend)
+      if rng.below(2) == 0 {
+        give_away(tabs[who])
+        _ = quilts.remove(place)
+      }
+    } else {
+      finish_challenge(tabs[who], step)
+      quilts.push(Record { ..finished_record(step, 6), friends: [dee] })
+      known[who].push(step)
+    }
+  }
+
+  expect contents(saved_chest(first).quilts) == contents(quilts)
+  expect surnames(first) == surnames(second)
 }
