@@ -151,8 +151,28 @@ pub fn Chest.give_away(edit self, gift: Gift) {
   if not @gifts.has(gift) { @gifts.push(gift) }
 }
 
+// The chest with another's keepsakes, friends and gifts too. Any new keepsakes come first.
+pub fn Chest.including(self, other: Chest) -> Chest {
+  claim every gift: Gift {
+    result.gifts.has(gift) == (@gifts.has(gift) or other.gifts.has(gift))
+  }
+
+  // Neither loses a keepsake or a friend, unless it has been given away.
+  claim every quilt in @quilts { is_accounted_for(result, quilt) }
+  claim every quilt in other.quilts { is_accounted_for(result, quilt) }
+
+  // What either has given away stays gone.
+  claim every game: Gift {
+    if is_gone(self, game) or other.gifts.has(game) { is_gone(result, game) }
+  }
+
+  var both = @without(other.gifts)
+  for quilt in reverse other.quilts { both.keep(quilt) }
+  both
+}
+
 // The chest as it would be after these gifts.
-pub fn Chest.without(self, gifts: [Gift]) -> Chest {
+fn Chest.without(self, gifts: [Gift]) -> Chest {
   claim result.quilts == @quilts.filter(kept => not gifts.has(gift_of(kept)))
   claim every gift: Gift {
     result.gifts.has(gift) == (@gifts.has(gift) or gifts.has(gift))
@@ -168,6 +188,10 @@ pub fn Chest.without(self, gifts: [Gift]) -> Chest {
 spec fn is_gone(chest: Chest, game: Gift) -> Bool {
   chest.gifts.has(game)
     and every kept in chest.quilts { kept.seed != game.seed or kept.touches != game.touches }
+}
+
+spec fn is_accounted_for(chest: Chest, quilt: Record) -> Bool {
+  chest.gifts.has(gift_of(quilt)) or any kept in chest.quilts { holds_all_of(kept, quilt) }
 }
 
 spec fn holds_all_of(kept: Record, quilt: Record) -> Bool {

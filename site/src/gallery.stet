@@ -1,5 +1,6 @@
 // The dialog that shows what's in the cedar chest.
 import widgets/dialog
+import ./cedar
 import ./families { Family }
 import ./games { Game }
 import ./quilt_art { QuiltArt }
@@ -8,11 +9,11 @@ import ./wording
 
 pub view Gallery(on.close) {
   var turned_to = 0
-  live page_count = session.chest.page_count()
+  live page_count = cedar.chest.page_count()
 
   // The chest can lose pages while it's open, if the browser's storage is cleared.
   live page = max(0, min(@turned_to, @page_count - 1))
-  live games = session.chest.page(@page)
+  live games = cedar.chest.page(@page)
 
   fn take_out(game: Game) {
     session.show(game)

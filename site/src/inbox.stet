@@ -1,5 +1,6 @@
 // Deals with a challenge that arrives in the page's address.
 import router
+import ./cedar
 import ./challenges { Challenge, read_fragment }
 import ./session
 
@@ -46,7 +47,7 @@ pub fn accept(challenge: Challenge, warned_of: Int?) {
 pub fn decline() { clear_address() }
 
 fn finish_following(challenge: Challenge) {
-  if challenge.destination(session.game, session.chest) == :given_away {
+  if challenge.destination(session.game, cedar.chest) == :given_away {
     @given_away = challenge.seed
   } else {
     @links_followed += 1

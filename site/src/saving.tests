@@ -132,3 +132,12 @@ test "whichever tab does what, and whenever storage is full, the chest ends up w
   expect contents(saved_chest(first).quilts) == contents(quilts)
   expect surnames(first) == surnames(second)
 }
+
+test "a chest that's cleared out of the browser isn't put back by a tab that added to it" {
+  (tab, _) = two_tabs(Record { seed: 2027 }, [bellamy])
+  finish_challenge(tab, 11)
+  tab.click("Begin a new quilt")
+  tab.store(:local, "chest", none, is_heard: each(true, false))
+  finish_challenge(tab, 12)
+  expect contents(saved_chest(tab).quilts) == [(12, ["Dee"])]
+}

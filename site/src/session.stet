@@ -1,10 +1,11 @@
 // The game that's being played, and the moves that the views can make in it.
 import storage
+import ./cedar
 import ./music_box
 import ./preferences
 import ./records { Record, record_of }
 import ./challenges { Challenge }
-import ./chests { Chest, gift_of, salvage }
+import ./chests { gift_of }
 import ./families { Family }
 import ./games { Game, mistakes_allowed }
 
@@ -12,33 +13,16 @@ const gathering_time = 450ms
 const spreading_time = 600ms
 
 live saved = storage.slot<Record?>("game", none, on.outside_change: follow_other_tab())
-live saved_chest = storage.slot("chest", Chest {})
-
-// One malformed record makes `saved_chest` unreadable, so that it won't save until it has set the
-// text aside. Meanwhile the sound records are read through `salvaged`, which never saves. After a
-// failed save, `saved_chest` has them in memory.
-live salvaged = storage.slot("chest", Chest {}, from_text: salvage)
-live is_salvaging = @saved_chest.is_unreadable and not @saved_chest.has_failed
 
 pub var game = @saved.value?.replay() else new_game()
 pub live family = Family(@game.quilt.seed)
-
-// After a failed save, `saved_chest` no longer hears what other tabs give away, but `salvaged`
-// does.
-pub live chest = if @is_salvaging {
-  @salvaged.value
-} else if @saved_chest.has_failed {
-  @saved_chest.value.without(@salvaged.value.gifts)
-} else {
-  @saved_chest.value
-}
 
 // After its third mistake a quilt is on its way to the chest, and can't be thrown away.
 pub live can_unpick = @game.phase is :seeking | :answered and @game.mistakes() < mistakes_allowed
 
 // An earlier keepsake, which is shown in place of the game until it's put away.
 var as_taken_out: Game? = none
-pub live taken_out = @as_taken_out.map(keepsake => @chest.catch_up(keepsake))
+pub live taken_out = @as_taken_out.map(keepsake => cedar.chest.catch_up(keepsake))
 
 // A challenge isn't saved over a finished game until that's safely in the chest.
 var is_save_held = false
@@ -90,8 +74,8 @@ pub fn unpick(seed: Int) {
 // given away. Returns false, and changes nothing, if the quilt is new to the player.
 pub fn receive(challenge: Challenge) -> Bool {
   read_all_again()
-  is_own = challenge.is_own(preferences.name, @game, @chest)
-  match challenge.destination(@game, @chest) {
+  is_own = challenge.is_own(preferences.name, @game, cedar.chest)
+  match challenge.destination(@game, cedar.chest) {
     :game => {
       if not is_own {
         @game.join(challenge.friend)
@@ -117,7 +101,7 @@ pub fn receive(challenge: Challenge) -> Bool {
 
 // The seed of the quilt that taking this challenge would unpick.
 pub fn at_stake(challenge: Challenge) -> Int? {
-  if challenge.would_unpick(@game, @chest) { @game.quilt.seed } else { none }
+  if challenge.would_unpick(@game, cedar.chest) { @game.quilt.seed } else { none }
 }
 
 // Another tab may have moved on since the player was invited. Returns false, and changes nothing,
@@ -142,7 +126,7 @@ pub fn put_away() { @as_taken_out = none }
 pub fn give_away(keepsake: Game) {
   read_all_again()
   gift = gift_of(record_of(keepsake))
-  change_chest(it => it.give_away(gift))
+  cedar.add(it => it.give_away(gift))
   put_away()
   if is_given_away(@game) {
     start_over()
@@ -152,7 +136,7 @@ pub fn give_away(keepsake: Game) {
   }
 }
 
-fn is_given_away(other: Game) -> Bool { @chest.gifts.has(gift_of(record_of(other))) }
+fn is_given_away(other: Game) -> Bool { cedar.chest.gifts.has(gift_of(record_of(other))) }
 
 fn is_current(other: Game) -> Bool { record_of(other).is_same_game(record_of(@game)) }
 
@@ -160,34 +144,17 @@ fn keep_if_finished() {
   if @game.phase == :finished { keep_in_chest(record_of(@game)) }
 }
 
-fn keep_in_chest(record: Record) { change_chest(it => it.keep(record)) }
-
-fn change_chest(make_change: pure fn(edit Chest)) {
-  read_chest_again()
-  sound: Chest? = if @is_salvaging { @salvaged.value } else { none }
-  @saved_chest.change(it => {
-    if sound is some(records) { it = records }
-    it.tidy()
-    make_change(edit it)
-  })
-}
+fn keep_in_chest(record: Record) { cedar.add(it => it.keep(record)) }
 
 fn save() {
   if @is_save_held {
-    retry_chest()
-    if @saved_chest.has_failed { return }
+    cedar.retry()
+    if cedar.has_failed { return }
     @is_save_held = false
   }
 
   @saved.set(record_of(@game))
-  retry_chest()
-}
-
-// A chest that couldn't be saved is still in memory, and any change tries to save it again.
-fn retry_chest() {
-  if @saved_chest.has_failed {
-    @saved_chest.change(_ => {})
-  }
+  cedar.retry()
 }
 
 // Every tab shows the same game, so that an old tab can't save over a newer one's progress.
@@ -222,12 +189,7 @@ task catch_up {
 
 fn read_all_again() {
   @saved.read_again()
-  read_chest_again()
-}
-
-fn read_chest_again() {
-  @saved_chest.read_again()
-  @salvaged.read_again()
+  cedar.read_again()
 }
 
 // A frozen tab's timers can run again before it's shown, and so before it has caught up.

@@ -1,0 +1,45 @@
+// The cedar chest that all of the tabs share.
+import storage
+import ./chests { Chest, salvage }
+
+// A slot whose save has failed no longer hears other tabs, so `stored` reads and `writer` saves.
+// One malformed record makes `writer` set the text aside, while `stored` has the sound records.
+live stored = storage.slot("chest", Chest {}, from_text: salvage, on.outside_change: forget_if_cleared())
+live writer = storage.slot("chest", Chest {})
+
+// The keepsakes, friends and gifts that this tab has added. They're laid over whatever is stored,
+// so neither a failed save nor another tab's can lose them.
+var additions = Chest {}
+
+pub live chest = @stored.value.including(@additions)
+pub live has_failed = @writer.has_failed
+
+pub fn add(make_change: pure fn(edit Chest)) {
+  read_again()
+  make_change(edit @additions)
+  save()
+}
+
+pub fn retry() {
+  if @writer.has_failed {
+    read_again()
+    save()
+  }
+}
+
+pub fn read_again() {
+  @stored.read_again()
+  @writer.read_again()
+}
+
+fn save() {
+  var tidied = copy @chest
+  tidied.tidy()
+  @writer.set(tidied)
+  @stored.read_again()
+}
+
+// What the player has cleared out of the browser isn't put back.
+fn forget_if_cleared() {
+  if Storage.get(:local, "chest") is none and not @writer.has_failed { @additions = Chest {} }
+}
