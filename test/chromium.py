@@ -96,6 +96,20 @@ class Tab:
             self.run("(key, text) => localStorage.setItem(key, text)", key, json.dumps(value))
         self.load()
 
+    def press(self, selector, label):
+        # A second press in the same place, soon after the last, would be taken for a double click.
+        time.sleep(0.6)
+        button = f"""[...document.querySelectorAll({json.dumps(selector)})]
+          .find(it => it.textContent.includes({json.dumps(label)}))"""
+        self.wait_until(button)
+        self.run(f"() => {button}.click()")
+
+    def wait_for(self, words):
+        self.wait_until(f"document.body?.innerText.includes({json.dumps(words)})")
+
+    def saved(self, key):
+        return self.run("key => JSON.parse(localStorage.getItem(key))", key)
+
     def labels(self):
         """The description of the patch in each place."""
         return self.run("() => [...document.querySelectorAll('.spot')].map(it => it.ariaLabel)")

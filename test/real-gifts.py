@@ -2,26 +2,16 @@
 """A keepsake can be given away when storage has no room left, and stays away after a reload."""
 import json
 import sys
-import time
 
 sys.dont_write_bytecode = True
 from chromium import FILL, finished, open_tab
 
 
-def press(tab, selector, label):
-    # A second press in the same place, so soon after the last, would be taken for a double click.
-    time.sleep(0.6)
-    button = f"""[...document.querySelectorAll({json.dumps(selector)})]
-      .find(it => it.textContent.includes({json.dumps(label)}))"""
-    tab.wait_until(button)
-    tab.run(f"() => {button}.click()")
-
-
 def give_away(tab, words):
     """The page has these words afterward, and after a reload. Returns the seeds in the chest."""
     tab.run(FILL)
-    press(tab, ".keepsake button", "Give it away")
-    press(tab, "dialog button", "Give it away")
+    tab.press(".keepsake button", "Give it away")
+    tab.press("dialog button", "Give it away")
     for _ in range(2):
         tab.wait_until(f"document.body.innerText.includes({json.dumps(words)})")
         assert not tab.run("() => document.body.innerText.includes('be saved')"), "a save failed"
@@ -38,8 +28,8 @@ with open_tab() as tab:
     tab.run("text => { localStorage.chest = text }", json.dumps(chest, separators=(",", ":")))
     tab.load()
 
-    press(tab, "header button", "Cedar chest")
-    press(tab, "dialog li button", "Ibarra")
+    tab.press("header button", "Cedar chest")
+    tab.press("dialog li button", "Ibarra")
     seeds.remove(103)
     assert give_away(tab, "The Bellamy Family Quilt") == seeds
 
