@@ -167,7 +167,17 @@ pub fn Chest.including(self, other: Chest) -> Chest {
   }
 
   var both = @without(other.gifts)
-  for quilt in reverse other.quilts { both.keep(quilt) }
+  for i, quilt in reverse other.quilts {
+    invariant every j in i + 1..other.quilts.size { is_accounted_for(both, other.quilts[j]) }
+
+    spec before = both
+    both.keep(quilt)
+    prove is_accounted_for(both, quilt)
+    prove every earlier: Record {
+      if is_accounted_for(before, earlier) { is_accounted_for(both, earlier) }
+    }
+  }
+
   both
 }
 
