@@ -1,4 +1,5 @@
 import widgets/dialog
+import ./cedar
 import ./chests { Chest }
 import ./games { Game, Guess }
 import ./inbox
@@ -8,6 +9,8 @@ import ./music_box { MusicBox, Speaker }
 import ./notices { Notices }
 import ./patch_art { Fabrics }
 import ./play { Play }
+import ./preferences
+import ./saves
 import ./session
 
 with Speaker = MusicBox {}
@@ -15,6 +18,17 @@ with Speaker = MusicBox {}
 // No keepsake is given away until the player has said yes.
 claim before session.give_away(_) { dialog.confirm returned true }
 claim never uses Chest.give_away except [session.give_away]
+
+// No game is saved over a keepsake's only copy.
+claim before session.write(record) { saves.may_save_over(next: record) returned true }
+
+claim never uses Storage.set except [
+  session.write,
+  cedar.save,
+  preferences.toggle_sound,
+  preferences.toggle_color_names,
+  preferences.remember_name,
+]
 
 view Page() {
   // The tabindex lets this catch the focus when a screen and its buttons go away.

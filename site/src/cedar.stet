@@ -4,7 +4,9 @@ import ./chests { Chest, salvage }
 
 // A slot whose save has failed no longer hears other tabs, so `stored` reads and `writer` saves.
 // One malformed record makes `writer` set the text aside, while `stored` has the sound records.
-live stored = storage.slot("chest", Chest {}, from_text: salvage, on.outside_change: forget_if_cleared())
+live stored =
+  storage.slot("chest", Chest {}, from_text: salvage, on.outside_change: forget_if_cleared())
+
 live writer = storage.slot("chest", Chest {})
 
 // The keepsakes, friends and gifts that this tab has added. They're laid over whatever is stored,

@@ -22,6 +22,19 @@ pub fn Record.is_same_game(self, other: Record) -> Bool {
   @seed == other.seed and @touches == other.touches and @has_gone_on == other.has_gone_on
 }
 
+// The other game has made all of this one's guesses, and perhaps more.
+pub fn Record.leads_to(self, other: Record) -> Bool {
+  @seed == other.seed
+    and @touches.size <= other.touches.size
+    and other.touches[..@touches.size] == @touches
+}
+
+// The keepsake that this game becomes, if it has no guess left to make.
+pub fn Record.ending(self) -> Record? {
+  ended = Record { ..self, has_gone_on: true }
+  if ended.is_keepsake() { ended } else { none }
+}
+
 pub spec fn is_record_of(record: Record, game: Game) -> Bool {
   record.seed == game.quilt.seed
     and record.touches.size == game.guesses.size

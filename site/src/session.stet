@@ -153,9 +153,11 @@ fn save() {
     @is_save_held = false
   }
 
-  @saved.set(record_of(@game))
+  write(record_of(@game))
   cedar.retry()
 }
+
+fn write(take record: Record) { @saved.set(record) }
 
 // Every tab shows the same game, so that an old tab can't save over a newer one's progress.
 fn follow_other_tab() {
