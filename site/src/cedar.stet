@@ -14,7 +14,9 @@ live writer = storage.slot("chest", Chest {})
 var additions = Chest {}
 
 pub live chest = @stored.value.including(@additions)
-pub live has_failed = @writer.has_failed
+
+// What a reload would find.
+pub live as_stored = if @stored.is_unreadable { Chest {} } else { @stored.value }
 
 pub fn add(make_change: pure fn(edit Chest)) {
   read_again()

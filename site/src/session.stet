@@ -8,11 +8,15 @@ import ./challenges { Challenge }
 import ./chests { gift_of }
 import ./families { Family }
 import ./games { Game, mistakes_allowed }
+import ./saves { may_save_over }
 
 const gathering_time = 450ms
 const spreading_time = 600ms
 
 live saved = storage.slot<Record?>("game", none, on.outside_change: follow_other_tab())
+
+// After a failed save, `saved` has the game that it couldn't save.
+live stored = storage.slot<Record?>("game", none)
 
 pub var game = @saved.value?.replay() else new_game()
 pub live family = Family(@game.quilt.seed)
@@ -24,8 +28,8 @@ pub live can_unpick = @game.phase is :seeking | :answered and @game.mistakes() <
 var as_taken_out: Game? = none
 pub live taken_out = @as_taken_out.map(keepsake => cedar.chest.catch_up(keepsake))
 
-// A challenge isn't saved over a finished game until that's safely in the chest.
-var is_save_held = false
+// No quilt is saved over a finished one until that's safely in the chest.
+pub var is_save_held = false
 
 // Between rounds, the patches are gathered into a pile and then spread out again. If they slid
 // straight to their new places, the one that came from nowhere would be the answer.
@@ -110,7 +114,6 @@ pub fn accept(challenge: Challenge, warned_of: Int?) -> Bool {
   if receive(challenge) { return true }
   if at_stake(challenge) is some(seed) and warned_of != seed { return false }
   if @game.mistakes() == mistakes_allowed { @game.go_on() }
-  if @game.phase == :finished { @is_save_held = true }
   var next = Game(challenge.seed)
   next.join(challenge.friend)
   begin(next)
@@ -147,14 +150,12 @@ fn keep_if_finished() {
 fn keep_in_chest(record: Record) { cedar.add(it => it.keep(record)) }
 
 fn save() {
-  if @is_save_held {
-    cedar.retry()
-    if cedar.has_failed { return }
-    @is_save_held = false
-  }
-
-  write(record_of(@game))
   cedar.retry()
+  @stored.read_again()
+  record = record_of(@game)
+  may_save = may_save_over(@stored.value else record, record, cedar.as_stored, cedar.chest)
+  if may_save { write(record) }
+  @is_save_held = not may_save
 }
 
 fn write(take record: Record) { @saved.set(record) }
