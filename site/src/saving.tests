@@ -4,7 +4,7 @@ import random
 import test_tabs { BrowserTab, css, open_tab, wait }
 import ./chests { Chest }
 import ./friends { Friend }
-import ./helpers { ann, dee, finished_record }
+import ./helpers { ann, dee, finished_record, flawless }
 import ./music_box { Speaker }
 import ./player { Silence, finish, give_away, headline, link_of, take_out, tally }
 import ./records { Record }
@@ -140,4 +140,50 @@ test "a chest that's cleared out of the browser isn't put back by a tab that add
   tab.store(:local, "chest", none, is_heard: each(true, false))
   finish_challenge(tab, 12)
   expect contents(saved_chest(tab).quilts) == [(12, ["Dee"])]
+}
+
+fn saved_game(tab: BrowserTab) -> Record { json.decode<Record>(tab.stored(:local, "game") else "") }
+
+fn touch(tab: BrowserTab, seed: Int, number: Int) {
+  quilt = flawless(seed, 9).quilt
+  player.touch(tab, quilt.patches[number].design.description())
+}
+
+// The first tab has touched this patch with no room to save that, and now there's room again.
+fn after_an_unsaved_guess(game: Record, number: Int) -> (BrowserTab, BrowserTab) {
+  (first, second) = two_tabs(game)
+  first.set_storage_full(true)
+  touch(first, game.seed, number)
+  first.set_storage_full(false)
+  (first, second)
+}
+
+const silas_is_born = Record { seed: 2027, touches: [3, 4], has_gone_on: true }
+
+test "a tab with an unsaved guess shows the challenge that another has taken, and carries on" {
+  (first, second) = after_an_unsaved_guess(silas_is_born, 0)
+  second.visit(link_of(ann))
+  second.click("Take the challenge")
+  _ = player.play(second, [3, 4])
+  expect tally(first) == ["5", "2", "5", "0 of 3"] and first.screen().contains("Ann found it.")
+  go_on(first)
+  for tab in [first, second] { expect tally(tab) == ["6", "2", "5", "0 of 3"] }
+  expect saved_game(first)
+    == Record { seed: 11, touches: [3, 4], has_gone_on: true, friends: [ann] }
+}
+
+test "a friend who joins in another tab is kept along with an unsaved guess" {
+  (first, second) = after_an_unsaved_guess(Record { ..silas_is_born, seed: 11 }, 1)
+  second.visit(link_of(ann))
+  go_on(first)
+  first.reload()
+  expect headline(first) == "Winnie is born" and tally(first) == ["7", "2", "5", "1 of 3"]
+}
+
+test "a quilt whose third mistake wasn't saved goes into the chest as it gives way" {
+  (first, second) = after_an_unsaved_guess(Record { ..silas_is_born, touches: [0, 0] }, 0)
+  touch(second, 2027, 5)
+  first.reload()
+  expect tally(first) == ["6", "1", "2 of 3"]
+  expect saved_chest(first).quilts == [finished_record(2027, 6)]
 }
