@@ -4,7 +4,7 @@ import random
 import test_tabs { BrowserTab, css, open_tab, wait }
 import ./chests { Chest }
 import ./friends { Friend }
-import ./helpers { ann, dee, finished_record, flawless }
+import ./helpers { ann, bo, dee, finished_record, flawless }
 import ./music_box { Speaker }
 import ./player { Silence, finish, give_away, headline, link_of, take_out, tally }
 import ./records { Record }
@@ -186,4 +186,69 @@ test "a quilt whose third mistake wasn't saved goes into the chest as it gives w
   first.reload()
   expect tally(first) == ["6", "1", "2 of 3"]
   expect saved_chest(first).quilts == [finished_record(2027, 6)]
+}
+
+// How a tab comes to know what another has saved.
+type News = heard | woken | at_a_move
+
+test "whatever two tabs have played, unsaved guesses stand only if they carry on the saved game" {
+  set_time_limit(240s)
+  (tab, _) = two_tabs(Record { seed: 11, touches: [0], has_gone_on: true })
+  tab.set_storage_full(true)
+  mine = Record { seed: 11, touches: each<List<Size>>([0, 4], [0, 0, 0]), friends: [bo] }
+  for round, number in mine.touches[1..] {
+    if round > 0 { go_on(tab) }
+    touch(tab, 11, number)
+  }
+
+  tab.visit(link_of(bo))
+  tab.set_storage_full(false)
+  (seed, touches, has_gone_on) = each<(Int, List<Size>, Bool)>(
+    (11, [0], true),
+    (11, [0, 0], true),
+    (11, [0, 4, 5], false),
+    (11, [0, 1, 2], false),
+    (11, [], false),
+    (12, [3], false),
+  )
+  theirs = Record { seed, touches, has_gone_on, friends: [ann] }
+  news = each(News.heard, News.woken, News.at_a_move)
+  tab.store(:local, "game", json.encode(theirs), is_heard: news == :heard)
+  if news == :woken {
+    tab.hide()
+    tab.show()
+  }
+
+  // An empty game has been unpicked and begun again, so it's newer than these guesses.
+  is_carried_on =
+    seed == 11 and 0 < touches.size < mine.touches.size and mine.touches[..touches.size] == touches
+  var expected = if is_carried_on { copy mine } else { copy theirs }
+  expected.friends = if seed == 11 { [ann, bo] } else { [ann] }
+  if news == :at_a_move {
+    go_on(tab)
+    if is_carried_on { expected.has_gone_on = true }
+  }
+
+  expect saved_game(tab) == expected
+  shown = player.patches(tab)
+  tab.reload()
+  expect player.patches(tab) == shown
+  is_in_chest = mine.touches.size == 3 and (not is_carried_on or news == :at_a_move)
+  expect saved_chest(tab).quilts.map(quilt => quilt.touches)
+    == if is_in_chest { [mine.touches].list() } else { [] }
+}
+
+test "no move in a tab that has slept replaces the newer game that it missed" {
+  (game, presses) = each<(Record, List<Text>)>(
+    (silas_is_born, [css("#place-0")]),
+    (silas_is_born, ["Start over", "Unpick it"]),
+    (Record { seed: 2027, touches: [3] }, ["Welcome the next baby"]),
+    (finished_record(2027, 6), ["Begin a new quilt"]),
+  )
+  (tab, _) = two_tabs(game)
+  newer = Record { seed: 11, touches: [3, 4], friends: [ann] }
+  tab.store(:local, "game", json.encode(newer), is_heard: false)
+  for target in presses { tab.click(target) }
+  wait(2s)
+  expect saved_game(tab) == newer and tally(tab) == ["5", "2", "5", "0 of 3"]
 }
