@@ -41,7 +41,7 @@ view Page() {
       </Keepsake>
     } else if session.game.phase == :finished {
       <Keepsake key={key_of(session.game)} game={session.game}>
-        <button class="primary" on.click={session.start_over()}>"Begin a new quilt"</button>
+        <button class="primary" on.click={session.begin_another()}>"Begin a new quilt"</button>
       </Keepsake>
     } else {
       <Play game={session.game}/>

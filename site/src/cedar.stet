@@ -37,6 +37,7 @@ pub fn read_again() {
 }
 
 fn save() {
+  if @chest == @as_stored and not @writer.has_failed { return }
   var tidied = copy @chest
   tidied.tidy()
   @writer.set(tidied)

@@ -127,3 +127,13 @@ pub fn Game.join(edit self, friend: Friend) {
 
   admit(edit @friends, friend)
 }
+
+// Has these friends in place of the game's own, in this order.
+pub fn Game.rejoin(edit self, friends: [Friend]) {
+  claim identical(@quilt, old @quilt) and @guesses == old @guesses and @phase == old @phase
+  claim every friend in friends { @friends.has(friend) == friend.is_sound() }
+  claim every friend in @friends { friends.has(friend) }
+
+  @friends.clear()
+  for friend in friends { admit(edit @friends, friend) }
+}

@@ -27,6 +27,59 @@ pub fn may_save_over(saved: Record, next: Record, stored: Chest, chest: Chest) -
   stored.quilts.any(kept => kept.is_same_game(keepsake)) or chest.gifts.has(gift_of(saved))
 }
 
+// The game to carry on with, and what the chest should take from the one that gives way.
+pub data Settlement { game: Record, keepsake: Record? }
+
+// Another tab has `saved` a game, while this one was playing `mine`. This one has `passed` through
+// some points, on the way to that, which the other may not know are over.
+pub fn settle(mine: Record, saved: Record, passed: [Record], chest: Chest) -> Settlement {
+  // The saved game stands, unless this tab has been at that very point and has played on.
+  claim result.game.is_same_game(
+    if (any point in passed { point.is_same_game(saved) }) { mine } else { saved }
+  )
+
+  // Neither tab loses a finished quilt, or a friend who has a quilt to be in.
+  claim keeps_ending(result, mine) and keeps_ending(result, saved)
+  claim keeps_friends(result, mine, chest) and keeps_friends(result, saved, chest)
+
+  // Nobody joins a quilt that they haven't played.
+  claim every friend in result.game.friends {
+    (mine.seed == result.game.seed and mine.friends.has(friend))
+      or (saved.seed == result.game.seed and saved.friends.has(friend))
+  }
+
+  is_ahead = passed.any(point => point.is_same_game(saved))
+  (kept, left) = if is_ahead { (mine, saved) } else { (saved, mine) }
+  ending = if left.leads_to(kept) { none } else { left.ending() }
+  if kept.seed == left.seed {
+    // The saved friends come first, so that every tab has them in the same order.
+    friends = saved.friends + mine.friends.filter(friend => not saved.friends.has(friend))
+    return Settlement { game: Record { ..kept, friends }, keepsake: ending }
+  }
+
+  if ending is not none or left.friends.is_empty() { return Settlement { game: kept, keepsake: ending } }
+  latest = chest.quilts.first_where(quilt => quilt.seed == left.seed and quilt.is_keepsake())
+  Settlement {
+    game: kept,
+    keepsake: latest.map(quilt => Record { ..quilt, friends: quilt.friends + left.friends }),
+  }
+}
+
+spec fn keeps_ending(settlement: Settlement, game: Record) -> Bool {
+  ending = Record { ..game, has_gone_on: true }
+  not is_ended(ending) or is_carried_on(game, settlement.game) or settlement.keepsake == ending
+}
+
+spec fn keeps_friends(settlement: Settlement, game: Record, chest: Chest) -> Bool {
+  every friend in game.friends {
+    if game.seed == settlement.game.seed {
+      settlement.game.friends.has(friend)
+    } else if (any quilt in chest.quilts { quilt.seed == game.seed and is_ended(quilt) }) {
+      settlement.keepsake is some(kept) and kept.seed == game.seed and kept.friends.has(friend)
+    }
+  }
+}
+
 spec fn is_carried_on(earlier: Record, later: Record) -> Bool {
   earlier.seed == later.seed
     and earlier.touches.size <= later.touches.size

@@ -8,17 +8,24 @@ import ./challenges { Challenge }
 import ./chests { gift_of }
 import ./families { Family }
 import ./games { Game, mistakes_allowed }
-import ./saves { may_save_over }
+import ./saves { may_save_over, settle }
 
 const gathering_time = 450ms
 const spreading_time = 600ms
 
-live saved = storage.slot<Record?>("game", none, on.outside_change: follow_other_tab())
-
-// After a failed save, `saved` has the game that it couldn't save.
+// A slot whose save has failed no longer hears other tabs, so `stored` reads and `writer` saves.
 live stored = storage.slot<Record?>("game", none)
+live writer = storage.slot<Record?>("game", none)
+live other_tabs = storage.watch("game", on.outside_change: _ = follow_other_tabs())
 
-pub var game = @saved.value?.replay() else new_game()
+// The saved game, as this tab last read or wrote it.
+var last_seen = @stored.value
+
+// The points that this tab's unsaved moves have left behind. A tab that saves the game at one of
+// them has nothing newer to offer, apart from friends.
+var passed: List<Record> = []
+
+pub var game = @last_seen?.replay() else new_game()
 pub live family = Family(@game.quilt.seed)
 
 // After its third mistake a quilt is on its way to the chest, and can't be thrown away.
@@ -39,7 +46,8 @@ pub live is_resewing = go_on.running
 fn new_game() -> Game { Game(Random.below(1_000_000_000)) }
 
 pub fn touch(place: Size) {
-  if @is_resewing or @game.phase != :seeking { return }
+  if @is_resewing or @game.phase != :seeking or follow_other_tabs() { return }
+  leave_point()
   @game.touch(place)
   save()
   if preferences.has_sound { music_box.answer(@game) }
@@ -51,7 +59,10 @@ pub action go_on() {
   @is_gathering = true
   await sleep(gathering_time)
   @is_gathering = false
-  if has_been_overtaken() { return }
+
+  // A frozen tab's timers can run again before it's shown, and so before it has caught up.
+  if follow_other_tabs() { return }
+  leave_point()
   @game.go_on()
   save()
   keep_if_finished()
@@ -59,11 +70,16 @@ pub action go_on() {
   await sleep(spreading_time)
 }
 
-pub fn start_over() { begin(new_game()) }
+pub fn begin_another() {
+  if not follow_other_tabs() { begin(new_game()) }
+}
 
 fn begin(take next: Game) {
   // The chest may have had no room for this quilt when it was finished, on an earlier visit.
   keep_if_finished()
+
+  // A quilt that's unpicked may be taken up again, so a later save of it isn't an old one.
+  if @game.phase == :finished { leave_point() } else { @passed = [] }
   switch_to(next)
   put_away()
   save()
@@ -71,7 +87,8 @@ fn begin(take next: Game) {
 
 // Another tab may have finished this quilt, or begun another, while the player was being asked.
 pub fn unpick(seed: Int) {
-  if @can_unpick and @game.quilt.seed == seed { start_over() }
+  _ = follow_other_tabs()
+  if @can_unpick and @game.quilt.seed == seed { begin(new_game()) }
 }
 
 // Has the friend join the quilt that the player is on, or else its keepsake, unless that has been
@@ -113,7 +130,11 @@ pub fn at_stake(challenge: Challenge) -> Int? {
 pub fn accept(challenge: Challenge, warned_of: Int?) -> Bool {
   if receive(challenge) { return true }
   if at_stake(challenge) is some(seed) and warned_of != seed { return false }
-  if @game.mistakes() == mistakes_allowed { @game.go_on() }
+  if @game.mistakes() == mistakes_allowed {
+    leave_point()
+    @game.go_on()
+  }
+
   var next = Game(challenge.seed)
   next.join(challenge.friend)
   begin(next)
@@ -132,8 +153,8 @@ pub fn give_away(keepsake: Game) {
   cedar.add(it => it.give_away(gift))
   put_away()
   if is_given_away(@game) {
-    start_over()
-  } else if @is_save_held or @saved.has_failed {
+    begin(new_game())
+  } else if @is_save_held or @writer.has_failed {
     // The save that's still there may be of this keepsake's game.
     save()
   }
@@ -149,23 +170,53 @@ fn keep_if_finished() {
 
 fn keep_in_chest(record: Record) { cedar.add(it => it.keep(record)) }
 
+fn leave_point() { @passed.push(record_of(@game)) }
+
 fn save() {
   cedar.retry()
-  @stored.read_again()
   record = record_of(@game)
-  may_save = may_save_over(@stored.value else record, record, cedar.as_stored, cedar.chest)
+  may_save = may_save_over(@last_seen else record, record, cedar.as_stored, cedar.chest)
   if may_save { write(record) }
   @is_save_held = not may_save
 }
 
-fn write(take record: Record) { @saved.set(record) }
+fn write(take record: Record) {
+  @writer.set(record)
+  if not @writer.has_failed { @passed = [] }
+  @stored.read_again()
+  @last_seen = @stored.value
+}
 
-// Every tab shows the same game, so that an old tab can't save over a newer one's progress.
-fn follow_other_tab() {
-  theirs = @saved.value?.replay() else return
+// Takes in what another tab has saved, so that this one can't save over it. Returns true if a move
+// that the player has just chosen is now out of date.
+fn follow_other_tabs() -> Bool {
+  @stored.read_again()
+  @writer.read_again()
+  if @stored.value == @last_seen { return false }
+  @last_seen = @stored.value
+  theirs = @last_seen?.replay() else return true
+  (mine, saved) = (record_of(@game), record_of(theirs))
+  cedar.read_again()
+  settled = settle(mine, saved, @passed, cedar.chest)
+  if settled.keepsake is some(record) { keep_in_chest(record) }
 
   // A friend who joins doesn't interrupt the resewing.
-  if is_current(theirs) { @game = theirs } else { switch_to(theirs) }
+  has_given_way = not settled.game.is_same_game(mine)
+  if has_given_way {
+    @passed = []
+    switch_to(theirs)
+  }
+
+  @game.rejoin(settled.game.friends)
+  @is_save_held = false
+
+  // Only a save takes away the notice that one has failed.
+  if settled.game != saved or @writer.has_failed {
+    save()
+    keep_if_finished()
+  }
+
+  has_given_way
 }
 
 task put_away_gift {
@@ -179,6 +230,7 @@ task put_away_gift {
 task leave_gift {
   run while is_given_away(@game)
 
+  @passed = []
   switch_to(new_game())
 }
 
@@ -186,20 +238,13 @@ task leave_gift {
 task catch_up {
   loop {
     await Window.wait_for(["visibilitychange"])
-    read_all_again()
+    if Window.is_visible() { read_all_again() }
   }
 }
 
 fn read_all_again() {
-  @saved.read_again()
   cedar.read_again()
-}
-
-// A frozen tab's timers can run again before it's shown, and so before it has caught up.
-fn has_been_overtaken() -> Bool {
-  before = @saved.value
-  @saved.read_again()
-  @saved.value != before
+  _ = follow_other_tabs()
 }
 
 fn switch_to(take other: Game) {
