@@ -31,21 +31,11 @@ class QuietHandler(http.server.SimpleHTTPRequestHandler):
         pass
 
 
-class Tab:
-    """Speaks Chromium's DevTools protocol over a pair of pipes."""
+class Pipes:
+    """Speaks Chromium's DevTools protocol, for all of a browser's tabs."""
 
-    def __init__(self, commands, replies, address):
-        self.commands, self.replies, self.address = commands, replies, address
-        self.unread, self.sent, self.session = b"", 0, {}
-        target = self.call("Target.createTarget", url="about:blank")
-        self.session = self.call("Target.attachToTarget", flatten=True, **target)
-        self.call("Page.enable")
-        self.call("Emulation.setFocusEmulationEnabled", enabled=True)
-        self.call(
-            "Emulation.setDeviceMetricsOverride",
-            width=1600, height=1600, deviceScaleFactor=1, mobile=False,
-        )
-        self.load()
+    def __init__(self, commands, replies):
+        self.commands, self.replies, self.unread, self.sent = commands, replies, b"", 0
 
     def receive(self, is_wanted):
         while True:
@@ -58,15 +48,43 @@ class Tab:
             if is_wanted(message):
                 return message
 
-    def send(self, method, **params):
+    def send(self, command):
         self.sent += 1
-        command = {"id": self.sent, "method": method, "params": params, **self.session}
-        self.commands.write(json.dumps(command).encode() + b"\0")
+        self.commands.write(json.dumps({"id": self.sent, **command}).encode() + b"\0")
         self.commands.flush()
+
+
+class Tab:
+    """It's blank until it's loaded."""
+
+    def __init__(self, pipes, address):
+        self.pipes, self.address, self.session = pipes, address, {}
+        self.target = self.call("Target.createTarget", url="about:blank")
+        self.session = self.call("Target.attachToTarget", flatten=True, **self.target)
+        self.call("Page.enable")
+        self.call("Emulation.setFocusEmulationEnabled", enabled=True)
+        self.call(
+            "Emulation.setDeviceMetricsOverride",
+            width=1600, height=1600, deviceScaleFactor=1, mobile=False,
+        )
+
+    def another(self):
+        return Tab(self.pipes, self.address)
+
+    def close(self):
+        self.session = {}
+        self.call("Target.closeTarget", **self.target)
+
+    def receive(self, is_wanted):
+        session = self.session.get("sessionId")
+        return self.pipes.receive(lambda it: it.get("sessionId") == session and is_wanted(it))
+
+    def send(self, method, **params):
+        self.pipes.send({"method": method, "params": params, **self.session})
 
     def call(self, method, **params):
         self.send(method, **params)
-        reply = self.receive(lambda message: message.get("id") == self.sent)
+        reply = self.receive(lambda message: message.get("id") == self.pipes.sent)
         assert "result" in reply, reply
         return reply["result"]
 
@@ -158,7 +176,9 @@ def open_tab():
         threading.Thread(target=server.serve_forever, daemon=True).start()
         try:
             address = f"http://127.0.0.1:{server.server_port}/"
-            yield Tab(open(commands, "wb"), open(replies, "rb", buffering=0), address)
+            tab = Tab(Pipes(open(commands, "wb"), open(replies, "rb", buffering=0)), address)
+            tab.load()
+            yield tab
         finally:
             browser.terminate()
             browser.wait()
