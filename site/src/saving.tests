@@ -1,12 +1,12 @@
 // Saving, with several tabs and with storage that's sometimes full.
 import json
 import random
-import test_tabs { BrowserTab, css, open_tab, wait }
+import test_tabs { BrowserTab, css, open_blank_tab, open_tab, wait }
 import ./chests { Chest }
 import ./friends { Friend }
 import ./helpers { ann, bo, dee, finished_record, flawless }
 import ./music_box { Speaker }
-import ./player { Silence, finish, give_away, headline, link_of, take_out, tally }
+import ./player { Silence, finish, give_away, headline, link_of, saves, take_out, tally }
 import ./records { Record }
 
 with test_tabs, Speaker = Silence {}
@@ -14,12 +14,16 @@ with test_tabs, Speaker = Silence {}
 const bellamy = finished_record(100, 6)
 const alder = finished_record(101, 6)
 
+fn open_saved(game: Record, quilts: List<Record>, browser: Str) -> BrowserTab {
+  tab = open_blank_tab(browser: browser)
+  tab.store(:local, "game", json.encode(game))
+  tab.store(:local, "chest", json.encode(Chest { quilts }))
+  tab.visit("/")
+  tab
+}
+
 fn two_tabs(game: Record, quilts: List<Record> = []) -> (BrowserTab, BrowserTab) {
-  first = test_tabs.open_blank_tab()
-  first.store(:local, "game", json.encode(game))
-  first.store(:local, "chest", json.encode(Chest { quilts }))
-  first.visit("/")
-  (first, open_tab("/"))
+  (open_saved(game, quilts, "tab"), open_tab("/", browser: "tab"))
 }
 
 fn go_on(tab: BrowserTab) {
@@ -251,4 +255,68 @@ test "no move in a tab that has slept replaces the newer game that it missed" {
   for target in presses { tab.click(target) }
   wait(2s)
   expect saved_game(tab) == newer and tally(tab) == ["5", "2", "5", "0 of 3"]
+}
+
+// They're in an order in which each is still possible after those before it.
+type Change = friend_to_game | friend_to_keepsake | gift | next_move
+
+// The tab that's `who`, 0 or 1, has a friend and a gift of its own.
+fn make_change(tab: BrowserTab, change: Change, who: Int) {
+  match change {
+    :next_move => if tab.is_visible("Begin a new quilt") {
+      open_link(tab, 12, dee)
+      tab.click("Take the challenge")
+    } else if tab.is_visible("See the keepsake") {
+      go_on(tab)
+    } else {
+      touch(tab, 11, 0)
+    }
+    :friend_to_game => open_link(tab, 11, [ann, bo][who])
+    :friend_to_keepsake => open_link(tab, 100, [ann, bo][who])
+    :gift => {
+      tab.click("Cedar chest")
+      tab.click(css("dialog li button", showing: ["Bellamy", "Alder"][who]))
+      give_away(tab)
+    }
+  }
+
+  if tab.is_visible("Put it back in the chest") { tab.click("Put it back in the chest") }
+}
+
+// What's saved, apart from the order of friends and gifts.
+fn outcome(tab: BrowserTab) -> Text {
+  (game, chest) = (saved_game(tab), saved_chest(tab))
+  json.encode(Record { ..game, friends: game.friends.sorted_by(friend => friend.name) })
+    + json.encode(contents(chest.quilts))
+    + json.encode(chest.gifts.sorted_by(gift => gift.seed))
+}
+
+test "any two changes that are saved together end as they would have, had they taken turns" {
+  set_time_limit(240s)
+  game = each(
+    Record { ..silas_is_born, seed: 11 },
+    Record { seed: 11, touches: [0, 0, 0] },
+    finished_record(11, 6),
+  )
+  quilts = [game, bellamy, alder].filter(quilt => quilt.is_keepsake())
+  (mine, theirs) = (Change.all[each(0..4)], Change.all[each(0..4)])
+  [tab, rival, in_turn] = ["tab", "rival", "in turn"].map(
+    browser => open_saved(game, quilts, browser)
+  ) else panic("there are three")
+
+  // The rival hasn't heard of this tab's change, and its own is saved last.
+  before = saves(rival)
+  make_change(tab, mine, 0)
+  make_change(rival, theirs, 1)
+  for (key, text) in saves(rival) {
+    if not before.has((key, text)) { tab.store(:local, key, text) }
+  }
+
+  turns = [(mine, 0), (theirs, 1)].sorted_by(turn => Int(turn.0))
+  for (change, who) in turns {
+    // The same move in both tabs is one move.
+    if (change, who) != (:next_move, 1) or mine != :next_move { make_change(in_turn, change, who) }
+  }
+
+  expect outcome(tab) == outcome(in_turn)
 }
