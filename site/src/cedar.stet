@@ -9,6 +9,9 @@ live stored =
 
 live writer = storage.slot("chest", Chest {})
 
+// A browser has no lock on its storage, so another tab may save without having seen this one's save.
+live other_tabs = storage.watch("chest", on.outside_change: catch_up())
+
 // The keepsakes, friends and gifts that this tab has added. They're laid over whatever is stored,
 // so neither a failed save nor another tab's can lose them.
 var additions = Chest {}
@@ -18,26 +21,28 @@ pub live chest = @stored.value.including(@additions)
 // What a reload would find.
 pub live as_stored = if @stored.is_unreadable { Chest {} } else { @stored.value }
 
+live is_saved = @additions == Chest {} or @chest == @as_stored
+
 pub fn add(make_change: pure fn(edit Chest)) {
   read_again()
   make_change(edit @additions)
   save()
 }
 
-pub fn retry() {
-  if @writer.has_failed {
-    read_again()
-    save()
-  }
+// Reads what the other tabs have saved, and saves whatever that lacks of this one's.
+pub fn catch_up() {
+  read_again()
+  save()
 }
 
-pub fn read_again() {
+fn read_again() {
   @stored.read_again()
   @writer.read_again()
 }
 
 fn save() {
-  if @chest == @as_stored and not @writer.has_failed { return }
+  // Only a save takes away the notice that one has failed.
+  if @is_saved and not @writer.has_failed { return }
   var tidied = copy @chest
   tidied.tidy()
   @writer.set(tidied)

@@ -82,10 +82,11 @@ pub fn Chest.earliest(self, seed: Int) -> Record? {
   @quilts[try @quilts.find_last_where(kept => kept.seed == seed and kept.is_keepsake())]
 }
 
-// A keepsake that was taken out, with any friends who have joined it in the chest since.
+// A keepsake that was taken out, with any friends who have joined it in the chest since. They're in
+// the chest's order, which every tab shares.
 pub fn Chest.catch_up(self, take keepsake: Game) -> Game {
   place = @place_of(record_of(keepsake)) else return keepsake
-  for friend in @quilts[place].friends { keepsake.join(friend) }
+  keepsake.rejoin(@quilts[place].friends + keepsake.friends)
   keepsake
 }
 

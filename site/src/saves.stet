@@ -49,7 +49,8 @@ pub fn settle(mine: Record, saved: Record, passed: [Record], chest: Chest) -> Se
   }
 
   is_ahead = passed.any(point => point.is_same_game(saved))
-  (kept, left) = if is_ahead { (mine, saved) } else { (saved, mine) }
+  kept: read Record = if is_ahead { mine } else { saved }
+  left: read Record = if is_ahead { saved } else { mine }
   ending = if left.leads_to(kept) { none } else { left.ending() }
   if kept.seed == left.seed {
     // The saved friends come first, so that every tab has them in the same order.
@@ -58,7 +59,7 @@ pub fn settle(mine: Record, saved: Record, passed: [Record], chest: Chest) -> Se
   }
 
   if ending is not none or left.friends.is_empty() { return Settlement { game: kept, keepsake: ending } }
-  latest = chest.quilts.first_where(quilt => quilt.seed == left.seed and quilt.is_keepsake())
+  latest: read Record? = chest.quilts.first_where(quilt => quilt.seed == left.seed and quilt.is_keepsake())
   Settlement {
     game: kept,
     keepsake: latest.map(quilt => Record { ..quilt, friends: quilt.friends + left.friends }),

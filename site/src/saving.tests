@@ -4,9 +4,11 @@ import random
 import test_tabs { BrowserTab, css, open_blank_tab, open_tab, wait }
 import ./chests { Chest }
 import ./friends { Friend }
-import ./helpers { ann, bo, dee, finished_record, flawless }
+import ./helpers { ann, bo, cy, dee, finished_record, flawless }
 import ./music_box { Speaker }
-import ./player { Silence, finish, give_away, headline, link_of, saves, take_out, tally }
+import ./player {
+  Silence, finish, give_away, headline, link_of, saves, scoreboard, take_out, tally,
+}
 import ./records { Record }
 
 with test_tabs, Speaker = Silence {}
@@ -319,4 +321,38 @@ test "any two changes that are saved together end as they would have, had they t
   }
 
   expect outcome(tab) == outcome(in_turn)
+}
+
+test "friends who tie are in the same order in every tab, though they arrived together" {
+  (tab, _) = two_tabs(silas_is_born, [finished_record(11, 6)])
+
+  // The second time, the keepsake has Ann already as it's taken out.
+  for _ in 0..2 { tab.visit(link_of(ann)) }
+  theirs = Chest { quilts: [Record { ..finished_record(11, 6), friends: [cy] }] }
+  tab.store(:local, "chest", json.encode(theirs))
+  for either in [tab, open_tab(link_of(cy), browser: "tab")] {
+    expect scoreboard(either) == ["1 Cy 5", "1 Ann 5", "3 You 0"]
+  }
+}
+
+test "a tab that slept while its challenge was begun again doesn't bring back the first try" {
+  again = Record { seed: 11, friends: [ann] }
+  (tab, _) = two_tabs(again)
+  _ = player.play(tab, [0, 0])
+  tab.hide()
+  wait(1m)
+  tab.store(:local, "game", json.encode(again), is_heard: false)
+  tab.show()
+  expect headline(tab) == "Three to remember" and saved_game(tab) == again
+}
+
+test "a guess that has long been unsaved outlasts links that load together" {
+  game = Record { ..silas_is_born, seed: 11 }
+  (tab, _) = after_an_unsaved_guess(game, 1)
+  wait(1m)
+  for friend in [ann, bo] {
+    tab.store(:local, "game", json.encode(Record { ..game, friends: [friend] }))
+  }
+
+  expect saved_game(tab) == Record { seed: 11, touches: [3, 4, 1], friends: [bo, ann] }
 }

@@ -13,6 +13,9 @@ import ./saves { may_save_over, settle }
 const gathering_time = 450ms
 const spreading_time = 600ms
 
+// By this long after a save, any tab that saved without having seen it has been heard from.
+const crossing_time = 10s
+
 // A slot whose save has failed no longer hears other tabs, so `stored` reads and `writer` saves.
 live stored = storage.slot<Record?>("game", none)
 live writer = storage.slot<Record?>("game", none)
@@ -21,9 +24,12 @@ live other_tabs = storage.watch("game", on.outside_change: _ = follow_other_tabs
 // The saved game, as this tab last read or wrote it.
 var last_seen = @stored.value
 
-// The points that this tab's unsaved moves have left behind. A tab that saves the game at one of
+// The points that this tab's latest moves have left behind. A tab that saves the game at one of
 // them has nothing newer to offer, apart from friends.
 var passed: List<Record> = []
+
+// When those moves were saved. It's none until they have been.
+var moves_saved_at: Moment? = none
 
 pub var game = @last_seen?.replay() else new_game()
 pub live family = Family(@game.quilt.seed)
@@ -170,10 +176,13 @@ fn keep_if_finished() {
 
 fn keep_in_chest(record: Record) { cedar.add(it => it.keep(record)) }
 
-fn leave_point() { @passed.push(record_of(@game)) }
+fn leave_point() {
+  @passed.push(record_of(@game))
+  @moves_saved_at = none
+}
 
 fn save() {
-  cedar.retry()
+  cedar.catch_up()
   record = record_of(@game)
   may_save = may_save_over(@last_seen else record, record, cedar.as_stored, cedar.chest)
   if may_save { write(record) }
@@ -182,7 +191,7 @@ fn save() {
 
 fn write(take record: Record) {
   @writer.set(record)
-  if not @writer.has_failed { @passed = [] }
+  @moves_saved_at = if @writer.has_failed { none } else { @moves_saved_at else Clock.now() }
   @stored.read_again()
   @last_seen = @stored.value
 }
@@ -190,13 +199,15 @@ fn write(take record: Record) {
 // Takes in what another tab has saved, so that this one can't save over it. Returns true if a move
 // that the player has just chosen is now out of date.
 fn follow_other_tabs() -> Bool {
+  // This tab may have slept while its quilt was unpicked and taken up again.
+  if @moves_saved_at is some(moment) and Clock.now() - moment > crossing_time { @passed = [] }
   @stored.read_again()
   @writer.read_again()
   if @stored.value == @last_seen { return false }
   @last_seen = @stored.value
   theirs = @last_seen?.replay() else return true
   (mine, saved) = (record_of(@game), record_of(theirs))
-  cedar.read_again()
+  cedar.catch_up()
   settled = settle(mine, saved, @passed, cedar.chest)
   if settled.keepsake is some(record) { keep_in_chest(record) }
 
@@ -243,7 +254,7 @@ task catch_up {
 }
 
 fn read_all_again() {
-  cedar.read_again()
+  cedar.catch_up()
   _ = follow_other_tabs()
 }
 
