@@ -1,6 +1,6 @@
 import test_tabs { BrowserTab, css, wait }
 import ./games { Game }
-import ./helpers { ann, finished, flawless, place_of }
+import ./helpers { ann, finished, flawless, place_of, played }
 import ./music_box { Speaker }
 import ./player { Silence, headline, link_of, open_game, tally }
 
@@ -58,4 +58,46 @@ test "Enter pressed twice doesn't skip the heirlooms" {
   tab.press("enter")
   wait(2s)
   expect headline(tab) == "Three to remember"
+}
+
+type Input = mouse | enter | space
+
+test "on any screen, a burst leaves the game where its first press alone would" {
+  set_time_limit(240s)
+  (seeking, answered) = (gone_on(flawless(2027, 8)), flawless(2027, 8))
+  (game, target) = each<(Game, Text)>(
+    (Game(2027), "Welcome the next baby"),
+    (seeking, css("#place-{place_of(seeking, 11)}")),
+    (seeking, css("#place-{place_of(seeking, 0)}")),
+    (answered, css("#place-{place_of(answered, 10)}")),
+    (answered, "Welcome the next baby"),
+    (played(2027, [0, 0, 0]), "See the keepsake"),
+    (finished(2027, 6), "Begin a new quilt"),
+    (seeking, "Not now"),
+    (answered, "Not now"),
+    (seeking, "Take the challenge"),
+  )
+  (input, gap) =
+    each((Input.mouse, 200ms), (Input.mouse, 450ms), (Input.enter, 450ms), (Input.space, 200ms))
+  endings = [1, 8].map(count => {
+    tab = open_game(game)
+    if target == "Not now" or target == "Take the challenge" { tab.visit(link_of(ann)) }
+    if input == :mouse {
+      click_on_spot(tab, target, count, gap)
+    } else {
+      tab.focus(target)
+      for _ in 0..count {
+        tab.press(input.name)
+        wait(gap)
+      }
+
+      wait(2s)
+    }
+
+    ending = (tally(tab), tab.count(css(".mark")), tab.count(css(".tag")))
+    tab.close()
+    ending
+  })
+
+  expect endings[1] == endings[0]
 }
