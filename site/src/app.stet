@@ -10,6 +10,7 @@ import ./notices { Notices }
 import ./patch_art { Fabrics }
 import ./play { Play }
 import ./preferences
+import ./presses
 import ./saves
 import ./session
 
@@ -30,6 +31,11 @@ claim never uses Storage.set except [
   preferences.remember_name,
 ]
 
+// Only the first press of a burst can guess or go on.
+claim before session.touch(_) { presses.is_first returned true }
+claim before session.go_on() { presses.is_first returned true }
+claim before session.begin_another() { presses.is_first returned true }
+
 view Page() {
   // The tabindex lets this catch the focus when a screen and its buttons go away.
   <main class="light" tabindex="-1">
@@ -41,7 +47,9 @@ view Page() {
       </Keepsake>
     } else if session.game.phase == :finished {
       <Keepsake key={key_of(session.game)} game={session.game}>
-        <button class="primary" on.click={session.begin_another()}>"Begin a new quilt"</button>
+        <button class="primary" on.click={if presses.is_first(event) { session.begin_another() }}>
+          "Begin a new quilt"
+        </button>
       </Keepsake>
     } else {
       <Play game={session.game}/>

@@ -3,25 +3,20 @@ import ./games { Game }
 import ./layouts { Layout }
 import ./marks { mark_of }
 import ./preferences
+import ./presses
 import ./quilt_art { QuiltArt }
 import ./session
 import ./wall { Spot, Wall }
 
-// A click belongs to the last one's burst if it comes within this many milliseconds.
-const burst_gap = 500.0
-
 pub view Board(game: Game) {
-  var last_click_at: F64? = none
   live layout = Layout(game.quilt.size())
 
-  // Touching the newest patch again goes on, but not in the burst of clicks that answered. The
-  // browser's count isn't enough to tell, since on a touch screen it can go back to 1.
-  fn press(place: Size, click_count: Int, at: F64) {
-    is_in_burst = click_count > 1 or (@last_click_at is some(last) and at - last < burst_gap)
-    @last_click_at = at
+  // Touching the newest patch again goes on.
+  fn press(place: Size, click: PointerEvent) {
+    if not presses.is_first(click) { return }
     if game.phase == :seeking {
       session.touch(place)
-    } else if mark_of(game, game.quilt.order[place]) == :newest and not is_in_burst {
+    } else if mark_of(game, game.quilt.order[place]) == :newest {
       session.go_on()
     }
   }
@@ -36,7 +31,7 @@ pub view Board(game: Game) {
         place={place}
         aria-label={design.description()}
         aria-disabled={session.is_resewing or (game.phase != :seeking and mark != :newest)}
-        on.click={press(place, event.click_count, event.time_stamp)}
+        on.click={press(place, event)}
       >
         if preferences.has_color_names {
           <span class="color-names">

@@ -9,7 +9,8 @@ live stored =
 
 live writer = storage.slot("chest", Chest {})
 
-// A browser has no lock on its storage, so another tab may save without having seen this one's save.
+// A browser has no lock on its storage, so another tab may save without having seen this one's
+// save.
 live other_tabs = storage.watch("chest", on.outside_change: catch_up())
 
 // The keepsakes, friends and gifts that this tab has added. They're laid over whatever is stored,

@@ -25,9 +25,12 @@ pub view Masthead() {
       <Icon name={if preferences.has_sound { icons.volume_2 } else { icons.volume_x }}/>
     </Tool>
   </header>
+
   // The notice about a failed save doesn't come back once it's dismissed.
   if session.is_save_held {
-    <p class="unsaved" role="status">"This quilt couldn’t be saved yet. The last one had no room in the chest."</p>
+    <p class="unsaved" role="status">
+      "This quilt couldn’t be saved yet. The last one had no room in the chest."
+    </p>
   }
   if @is_chest_open { <Gallery on.close={@is_chest_open = false}/> }
   <dialog.ConfirmDialog/>

@@ -72,6 +72,7 @@ test "a round can be played with the arrow keys and Enter" {
 
   tab.press_in(newest, "enter")
   expect tab.is_focused("Welcome the next baby")
+  wait(500ms)
   tab.press("enter")
   wait(2s)
   expect tally(tab) == ["5", "1", "0 of 3"]
@@ -123,17 +124,18 @@ test "a burst of three or four clicks only answers, and a later click goes on" {
   expect headline(tab) == "Zoe is born"
 }
 
-test "a burst only answers, however long it lasts and whichever patch it begins on" {
+test "a burst only answers, however long it lasts and whichever patch it's on" {
   set_time_limit(120s)
   var game = Game(1)
   game.go_on()
   tab = open_game(game)
-  (first, found, mistakes) = each((3, "1", "0 of 3"), (0, "0", "1 of 3"))
-  tab.click(css("#place-{place_of(game, first)}"))
+  (number, found, mistakes) = each((3, "1", "0 of 3"), (0, "0", "1 of 3"))
+  patch = css("#place-{place_of(game, number)}")
+  tab.click(patch)
   gap = each(0ms, 150ms, 450ms)
   for _ in 0..each(1, 2, 12) {
     wait(gap)
-    tab.click(css("#place-{place_of(game, 3)}"))
+    tab.click(patch)
   }
 
   wait(2s)

@@ -27,9 +27,13 @@ pub fn patches(tab: BrowserTab) -> List<Text> {
 
 pub fn touch(tab: BrowserTab, patch: Str) { tab.click(css(".spot[aria-label=\"{patch}\"]")) }
 
+// Waits for the last press's burst to end, since the next may be on the same spot.
+pub fn pause() { wait(500ms) }
+
 // Goes on to the next round, and returns the one patch that wasn't there before.
 pub fn next_birth(tab: BrowserTab) -> Text {
   before = patches(tab)
+  pause()
   tab.click("Welcome the next baby")
   wait(1100ms)
   after = patches(tab)
@@ -67,6 +71,7 @@ fn heirlooms(tab: BrowserTab) -> Babies {
 
 pub fn finish(tab: BrowserTab, touches: [Int]) -> Babies {
   babies = play(tab, touches)
+  pause()
   tab.click("See the keepsake")
   wait(1100ms)
   babies

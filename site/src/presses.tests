@@ -101,3 +101,46 @@ test "on any screen, a burst leaves the game where its first press alone would" 
 
   expect endings[1] == endings[0]
 }
+
+test "moving to another patch or button and pressing it works at once" {
+  set_time_limit(120s)
+  game = gone_on(flawless(2027, 2))
+  tab = open_game(game)
+  newest = css("#place-{place_of(game, 5)}")
+  match each(0..5) {
+    0 => for target in [css("#place-0"), "Welcome the next baby"] { tab.click(target) }
+    1 => for target in [css("#place-0"), newest] { tab.tap(target) }
+    2 => {
+      tab.click(newest)
+      tab.press("enter")
+    }
+    3 => {
+      tab.press_in(css("#place-0"), "enter")
+      while not tab.is_focused(newest) { tab.press("shift+tab") }
+      tab.press("enter")
+    }
+    else => {
+      tab.visit(link_of(ann))
+      for target in ["Not now", css("#place-0"), newest] { tab.click(target) }
+    }
+  }
+
+  wait(2s)
+  expect headline(tab) == "Nell is born"
+}
+
+test "clicks that wander a little, over the edge of a patch, are one burst until a pause" {
+  set_time_limit(120s)
+  tab = open_game(gone_on(flawless(2027, 2)))
+  wait(1s)
+  (quilt, patch) = (tab.bounding_box(css("#quilt")), tab.bounding_box(css("#place-0")))
+  for (x, gap) in [(-6.0, 0ms), (6.0, 499ms), (8.0, 499ms), (8.0, 500ms)] {
+    expect headline(tab) == "Silas is born"
+    wait(gap)
+    tab.point_at(css("#quilt"), patch.x - quilt.x + x, patch.y - quilt.y + 50.0)
+    tab.pointer_down()
+    tab.pointer_up()
+  }
+
+  expect headline(tab) == "No, that one is Amos’s"
+}

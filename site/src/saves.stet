@@ -58,8 +58,12 @@ pub fn settle(mine: Record, saved: Record, passed: [Record], chest: Chest) -> Se
     return Settlement { game: Record { ..kept, friends }, keepsake: ending }
   }
 
-  if ending is not none or left.friends.is_empty() { return Settlement { game: kept, keepsake: ending } }
-  latest: read Record? = chest.quilts.first_where(quilt => quilt.seed == left.seed and quilt.is_keepsake())
+  if ending is not none or left.friends.is_empty() {
+    return Settlement { game: kept, keepsake: ending }
+  }
+
+  latest: read Record? =
+    chest.quilts.first_where(quilt => quilt.seed == left.seed and quilt.is_keepsake())
   Settlement {
     game: kept,
     keepsake: latest.map(quilt => Record { ..quilt, friends: quilt.friends + left.friends }),

@@ -7,7 +7,7 @@ import ./friends { Friend }
 import ./helpers { ann, bo, cy, dee, finished_record, flawless }
 import ./music_box { Speaker }
 import ./player {
-  Silence, finish, give_away, headline, link_of, saves, scoreboard, take_out, tally,
+  Silence, finish, give_away, headline, link_of, pause, saves, scoreboard, take_out, tally,
 }
 import ./records { Record }
 
@@ -29,7 +29,7 @@ fn two_tabs(game: Record, quilts: List<Record> = []) -> (BrowserTab, BrowserTab)
 }
 
 fn go_on(tab: BrowserTab) {
-  wait(1s)
+  pause()
   tab.click(css(".story button"))
   wait(2s)
 }
@@ -152,6 +152,7 @@ fn saved_game(tab: BrowserTab) -> Record { json.decode<Record>(tab.stored(:local
 
 fn touch(tab: BrowserTab, seed: Int, number: Int) {
   quilt = flawless(seed, 9).quilt
+  pause()
   player.touch(tab, quilt.patches[number].design.description())
 }
 

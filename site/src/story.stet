@@ -2,6 +2,7 @@
 import ./games { Game, heirlooms, mistakes_allowed }
 import ./newcomers { generation_of }
 import ./portraits { MixUp, Portrait }
+import ./presses
 import ./scores { reports }
 import ./session
 import ./wording
@@ -42,7 +43,9 @@ pub view Story(game: Game) {
       }
     </div>
     if game.phase != :seeking {
-      <button class="primary" autofocus on.click={session.go_on()}>{next_step(game)}</button>
+      <button class="primary" autofocus on.click={if presses.is_first(event) { session.go_on() }}>
+        {next_step(game)}
+      </button>
     }
   </section>
 }
