@@ -15,7 +15,8 @@ FAIRWEATHER = {"seed": 11, "touches": [3, 4, 5, 1, 7, 0, 9, 2], "has_gone_on": T
 # The tab hears nothing while it spins, so it saves without knowing what the others have.
 SAY_YES_AT = """when => setTimeout(() => {
   while (Date.now() < when) {}
-  [...document.querySelectorAll("dialog button")].find(it => it.textContent == "Give it away").click()
+  const buttons = [...document.querySelectorAll("dialog button")]
+  buttons.find(it => it.textContent == "Give it away").click()
 })"""
 
 

@@ -152,6 +152,7 @@ fn open_with_chest(text: Str) -> BrowserTab {
 }
 
 fn see_keepsake_and_reload(tab: BrowserTab) {
+  player.pause()
   tab.click("See the keepsake")
   wait(2s)
   tab.reload()
