@@ -1,5 +1,8 @@
 # Reviews
 
+Bugs 1 to 3 below have since been fixed, as have Enter pressed twice, five quick clicks in a dialog,
+two tabs that save the chest together, and "Begin a new quilt" with storage full.
+
 ## 2027-01-08, second review, at 1a93bc6
 
 One more bug, which loses friends' scores and gives a wrong place. It needs no full storage. The code
