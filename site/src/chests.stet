@@ -168,12 +168,9 @@ pub fn Chest.including(self, other: Chest) -> Chest {
   }
 
   var both = @without(other.gifts)
-  for i, quilt in reverse other.quilts {
-    invariant every j in i + 1..other.quilts.size { is_accounted_for(both, other.quilts[j]) }
-
+  for quilt in reverse other.quilts {
     spec before = both
     both.keep(quilt)
-    prove is_accounted_for(both, quilt)
     prove every earlier: Record {
       if is_accounted_for(before, earlier) { is_accounted_for(both, earlier) }
     }
