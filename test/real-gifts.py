@@ -13,7 +13,7 @@ def give_away(tab, words):
     tab.press(".keepsake button", "Give it away")
     tab.press("dialog button", "Give it away")
     for _ in range(2):
-        tab.wait_until(f"document.body.innerText.includes({json.dumps(words)})")
+        tab.wait_for(words)
         assert not tab.run("() => document.body.innerText.includes('be saved')"), "a save failed"
         tab.load()
     tab.run("() => localStorage.removeItem('filler')")

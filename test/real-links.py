@@ -1,14 +1,10 @@
 #!/usr/bin/env python3
 """Links open within a second however long they are, and cost no keepsake when storage is tight."""
-import json
 import sys
 import time
 
 sys.dont_write_bytecode = True
 from chromium import FILL, finished, open_tab
-
-TAKE = """() => [...document.querySelectorAll("dialog button")]
-  .find(it => it.textContent == "Take the challenge").click()"""
 
 
 def go_to(tab, url):
@@ -27,7 +23,7 @@ def open_link(tab, seed, touches, words, is_new_tab):
         go_to(tab, link)
     else:
         tab.run("link => { location.href = link }", link)
-    tab.wait_until(f"document.body?.innerText.includes({json.dumps(words)})")
+    tab.wait_for(words)
     return time.monotonic() - start
 
 
@@ -59,7 +55,7 @@ with open_tab() as tab:
     tab.run(FILL)
     for seed in (11, 12):
         open_link(tab, seed, [0, 0, 0], "Eve found 0 newcomers", False)
-        tab.run(TAKE)
+        tab.press("dialog button", "Take the challenge")
         tab.wait_until("!location.hash && document.body.innerText.includes('Three to remember')")
-        saved = tab.run("() => ['game', 'chest'].map(key => JSON.parse(localStorage.getItem(key)))")
+        saved = [tab.saved("game"), tab.saved("chest")]
         assert saved == [game, None], f"seed {seed} was saved over a keepsake's only copy: {saved}"

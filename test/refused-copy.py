@@ -5,9 +5,6 @@ import sys
 sys.dont_write_bytecode = True
 from chromium import open_tab
 
-PRESS = """label => [...document.querySelectorAll("button")]
-  .find(it => it.textContent == label).click()"""
-
 NOTICE = "document.querySelector('dialog [role=status]').textContent"
 
 with open_tab() as tab:
@@ -15,9 +12,9 @@ with open_tab() as tab:
         game = {"seed": 11, "touches": [0, 0, 0], "has_gone_on": True}
         tab.load_saved({"game": game, "name": "Dee"})
         tab.run(f"() => {{ Object.defineProperty(navigator, 'clipboard', {{ value: {clipboard} }}) }}")
-        tab.run(PRESS, "Challenge a friend")
+        tab.press(".keepsake button", "Challenge a friend")
         tab.wait_until("document.querySelector('dialog textarea')")
-        tab.run(PRESS, "Copy")
+        tab.press("dialog button", "Copy")
         tab.wait_until(NOTICE)
         notice = tab.run(f"() => {NOTICE}")
         assert notice.startswith("Couldn’t copy it."), f"with {clipboard}, it said {notice}"
