@@ -1,6 +1,6 @@
 import test_tabs { BrowserTab, css, open_tab, wait }
 import ./games { Game }
-import ./helpers { finished, flawless }
+import ./helpers { flawless, fooled_by_heirlooms }
 import ./player { Silence, finish, open_game, play, tally }
 
 with test_tabs, Speaker = Silence {}
@@ -45,7 +45,7 @@ test "a color name doesn't run under the next on a small phone" {
 
 test "a long game's lifelines show on a phone" {
   set_time_limit(120s)
-  tab = open_game(finished(1, 64))
+  tab = open_game(fooled_by_heirlooms(1, 64))
   tab.resize(375, 740)
   expect tab.bounding_box(css("tbody tr:first-child .stitch:first-child")).width > 1.0
 }
@@ -69,7 +69,7 @@ test "on any phone and at any size of quilt, the game fits and its color names a
 test "on any phone and at any size of quilt, the keepsake fits and its lifelines show" {
   set_time_limit(120s)
   size = each(6, 64)
-  tab = phone_showing(finished(1, size))
+  tab = phone_showing(fooled_by_heirlooms(1, size))
   expect not tab.overflows_horizontally(css("html"))
   stitches = tab.bounding_boxes(css("tbody tr:first-child .stitch"))
   expect stitches.size == size - 3 and stitches.all(stitch => stitch.width > 1.0)

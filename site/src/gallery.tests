@@ -1,9 +1,12 @@
 import json
 import test_tabs { BrowserTab, css, open_tab, role, wait }
 import ./chests { Chest }
-import ./helpers { finished_record, played }
+import ./helpers { finished_record, keepsakes, played }
 import ./music_box { Speaker }
-import ./player { Silence, chest_sizes, finish, next_birth, open_game, patches, play, tally, touch }
+import ./player {
+  Silence, chest_sizes, finish, next_birth, open_game, patches, play, saved_chest, tally, touch,
+}
+import ./records { Record }
 
 with test_tabs, Speaker = Silence {}
 
@@ -138,18 +141,22 @@ test "a chest that can't be read starts again, and its text is set aside" {
   expect chest_sizes(tab) == ["6 patches"] and tab.stored(:local, "chest.unread") == damaged
 }
 
-// The text of a chest that has seeds 1 to `count` in that order, each with this many patches.
-fn chest_of(count: Int, size: Int) -> Text {
-  json.encode(Chest { quilts: List.filled_by(count, i => finished_record(i + 1, size)) })
-}
+// Seed 13, just past its third mistake.
+fn nearly_done() -> Game { played(13, [0, 0, 0]) }
 
-// Opens the page with this in the chest, and seed 13 just past its third mistake.
-fn open_with_chest(text: Str) -> BrowserTab {
-  tab = open_game(played(13, [0, 0, 0]))
+fn text_of(quilts: List<Record>) -> Text { json.encode(Chest { quilts }) }
+
+// Opens the page with this in place of a chest's text.
+fn open_damaged(text: Str) -> BrowserTab {
+  tab = open_game(nearly_done())
   tab.store(:local, "chest", text)
   tab.reload()
   tab
 }
+
+fn surnames_of(seeds: [Int]) -> List<Text> { seeds.map(seed => "{Family(seed).surname}") }
+
+fn seeds_of(chest: Chest) -> List<Int> { chest.quilts.map(record => record.seed) }
 
 fn see_keepsake_and_reload(tab: BrowserTab) {
   player.pause()
@@ -158,36 +165,30 @@ fn see_keepsake_and_reload(tab: BrowserTab) {
   tab.reload()
 }
 
-fn surnames(seeds: [Int]) -> List<Text> { seeds.map(seed => "{Family(seed).surname}") }
-
-fn saved_seeds(tab: BrowserTab) -> List<Int> {
-  json.decode<Chest>(tab.stored(:local, "chest") else "").quilts.map(record => record.seed)
-}
-
 fn turns_offered(tab: BrowserTab) -> List<Text> {
   ["Newer", "Older"].filter(label => tab.is_visible(label)).map(label => "{label}")
 }
 
 test "a thirteenth keepsake moves the oldest to a second page" {
   set_time_limit(120s)
-  tab = open_with_chest(chest_of(12, 30))
+  tab = open_game(nearly_done(), keepsakes(12, 30))
   tab.click("Cedar chest")
   expect tab.count(css("dialog li")) == 12 and turns_offered(tab) == []
   tab.click("Close")
   see_keepsake_and_reload(tab)
 
   tab.click("Cedar chest")
-  expect tab.texts(css("dialog li b")) == surnames([13, 1, 2, 3, 4, 5, 6, 7, 8, 9, 10, 11])
+  expect tab.texts(css("dialog li b")) == surnames_of([13, 1, 2, 3, 4, 5, 6, 7, 8, 9, 10, 11])
   expect tab.texts(css("dialog small")) == ["6 patches"] + List<Text>.filled(11, "30 patches")
   expect turns_offered(tab) == ["Older"]
   tab.click("Older")
-  expect tab.texts(css("dialog li b")) == surnames([12]) and turns_offered(tab) == ["Newer"]
+  expect tab.texts(css("dialog li b")) == surnames_of([12]) and turns_offered(tab) == ["Newer"]
   tab.click(css("dialog li button"))
   expect tab.count(css(".tag")) == 30
 }
 
 test "the pages turn both ways, and the chest opens on the latest every time" {
-  tab = open_with_chest(chest_of(25, 6))
+  tab = open_game(nearly_done(), keepsakes(25, 6))
   tab.click("Cedar chest")
   for (turn, page, (from, to), offered) in [
     ("Older", 2, (13, 25), "Newer Older"),
@@ -196,7 +197,7 @@ test "the pages turn both ways, and the chest opens on the latest every time" {
   ] {
     tab.click(turn)
     expect tab.is_visible("Page {page} of 3") and turns_offered(tab).join(" ") == offered
-    expect tab.texts(css("dialog li b")) == surnames(List.filled_by(to - from, i => from + i))
+    expect tab.texts(css("dialog li b")) == surnames_of(List.filled_by(to - from, i => from + i))
   }
 
   tab.click("Close")
@@ -205,34 +206,39 @@ test "the pages turn both ways, and the chest opens on the latest every time" {
 }
 
 test "an open chest that loses pages shows its last" {
-  tab = open_with_chest(chest_of(13, 6))
+  tab = open_game(nearly_done(), keepsakes(13, 6))
   tab.click("Cedar chest")
   tab.click("Older")
-  tab.store(:local, "chest", chest_of(2, 7))
+  tab.store(:local, "chest", text_of(keepsakes(2, 7)))
   expect tab.texts(css("dialog small")) == ["7 patches", "7 patches"] and turns_offered(tab) == []
 }
 
 test "full storage is reported, and costs none of the keepsakes that were saved" {
-  tab = open_with_chest(chest_of(12, 7))
+  tab = open_game(nearly_done(), keepsakes(12, 7))
   tab.set_storage_full(true)
   tab.click("See the keepsake")
   wait(2s)
-  expect tab.count(role(:alert)) == 1 and tab.stored(:local, "chest") == chest_of(12, 7)
+  expect tab.count(role(:alert)) == 1 and tab.stored(:local, "chest") == text_of(keepsakes(12, 7))
   tab.set_storage_full(false)
   tab.click("Begin a new quilt")
-  expect saved_seeds(tab) == [13, 1, 2, 3, 4, 5, 6, 7, 8, 9, 10, 11, 12]
+  expect seeds_of(saved_chest(tab)) == [13, 1, 2, 3, 4, 5, 6, 7, 8, 9, 10, 11, 12]
 }
 
 test "a tab that missed another's keepsake doesn't save over it" {
-  tab = open_with_chest(chest_of(12, 6))
-  tab.store(:local, "chest", chest_of(12, 6).replace(`"seed":1,`, `"seed":99,`), is_heard: false)
+  tab = open_game(nearly_done(), keepsakes(12, 6))
+  tab.store(
+    :local,
+    "chest",
+    text_of(keepsakes(12, 6)).replace(`"seed":1,`, `"seed":99,`),
+    is_heard: false,
+  )
   see_keepsake_and_reload(tab)
-  expect saved_seeds(tab) == [13, 99, 2, 3, 4, 5, 6, 7, 8, 9, 10, 11, 12]
+  expect seeds_of(saved_chest(tab)) == [13, 99, 2, 3, 4, 5, 6, 7, 8, 9, 10, 11, 12]
 }
 
 test "a quilt of 300 patches stays in the chest, and can be taken out" {
   set_time_limit(240s)
-  tab = open_with_chest(chest_of(1, 300))
+  tab = open_game(nearly_done(), keepsakes(1, 300))
   expect chest_sizes(tab) == ["300 patches"]
   see_keepsake_and_reload(tab)
   tab.click("Cedar chest")
@@ -243,25 +249,25 @@ test "a quilt of 300 patches stays in the chest, and can be taken out" {
 
 test "500 keepsakes fill 42 pages" {
   set_time_limit(240s)
-  tab = open_with_chest(chest_of(500, 30))
+  tab = open_game(nearly_done(), keepsakes(500, 30))
   tab.click("Cedar chest")
   for page in 1..42 {
     expect tab.is_visible("Page {page} of 42") and tab.count(css("dialog li")) == 12
     tab.click("Older")
   }
 
-  expect tab.texts(css("dialog li b")) == surnames([493, 494, 495, 496, 497, 498, 499, 500])
+  expect tab.texts(css("dialog li b")) == surnames_of([493, 494, 495, 496, 497, 498, 499, 500])
   expect turns_offered(tab) == ["Newer"]
   tab.click("Close")
   tab.click("Cedar chest")
   expect tab.is_visible("Page 1 of 42")
-  expect tab.texts(css("dialog li b")) == surnames([1, 2, 3, 4, 5, 6, 7, 8, 9, 10, 11, 12])
+  expect tab.texts(css("dialog li b")) == surnames_of([1, 2, 3, 4, 5, 6, 7, 8, 9, 10, 11, 12])
 }
 
 test "a damaged record costs only itself, and the chest's text is set aside" {
   damaged =
     `{"quilts":[{"seed":1,"touches":[-1]},{"seed":2,"touches":[3,0,0,0],"has_gone_on":true}]}`
-  tab = open_with_chest(damaged)
+  tab = open_damaged(damaged)
   expect chest_sizes(tab) == ["7 patches"]
   see_keepsake_and_reload(tab)
   expect chest_sizes(tab) == ["6 patches", "7 patches"]
@@ -295,17 +301,17 @@ test "whatever is wrong with a record, and wherever it is, the others are kept" 
     "[".repeat(300) + "]".repeat(300),
   )
   text = chest_with(damaged, each(0..3))
-  tab = open_with_chest(text)
+  tab = open_damaged(text)
   expect chest_sizes(tab) == ["7 patches", "8 patches"] and tab.stored(:local, "chest") == text
   see_keepsake_and_reload(tab)
-  expect saved_seeds(tab) == [13, 7, 8] and tab.stored(:local, "chest.unread") == text
+  expect seeds_of(saved_chest(tab)) == [13, 7, 8] and tab.stored(:local, "chest.unread") == text
 }
 
 test "however damage arrives, and if storage is full, the sound records are kept" {
   set_time_limit(120s)
   text = chest_with(`{"seed":1,"touches":[-1]}`, 1)
-  tab = open_with_chest(
-    each("", "nonsense", chest_of(1, 6), chest_with("null", 0).replace("7,", "70,"))
+  tab = open_damaged(
+    each("", "nonsense", text_of(keepsakes(1, 6)), chest_with("null", 0).replace("7,", "70,"))
   )
   tab.store(:local, "chest", text, is_heard: each(true, false))
   is_full = each(false, true)
@@ -319,11 +325,11 @@ test "however damage arrives, and if storage is full, the sound records are kept
 
   tab.set_storage_full(false)
   tab.click("Begin a new quilt")
-  expect saved_seeds(tab) == [13, 7, 8] and tab.stored(:local, "chest.unread") == text
+  expect seeds_of(saved_chest(tab)) == [13, 7, 8] and tab.stored(:local, "chest.unread") == text
 }
 
 test "an open chest shows the sound records of whatever another tab saves" {
-  tab = open_with_chest("nonsense")
+  tab = open_damaged("nonsense")
   tab.click("Cedar chest")
   tab.hide()
   tab.store(:local, "chest", chest_with("null", 0), is_heard: each(true, false))
@@ -332,21 +338,22 @@ test "an open chest shows the sound records of whatever another tab saves" {
 }
 
 test "text that isn't a list of quilts is set aside whole, and the chest starts again" {
-  whole = chest_of(2, 7)
+  whole = text_of(keepsakes(2, 7))
   text: Text = each("nonsense", "[]", `{"quilts":7}`, whole.first_bytes(whole.size - 1))
-  tab = open_with_chest(text)
+  tab = open_damaged(text)
   expect chest_sizes(tab) == []
   see_keepsake_and_reload(tab)
-  expect saved_seeds(tab) == [13] and tab.stored(:local, "chest.unread") == text
+  expect seeds_of(saved_chest(tab)) == [13] and tab.stored(:local, "chest.unread") == text
 }
 
 test "a tab whose chest is overwritten with nonsense saves again the keepsakes that it has" {
-  tab = open_with_chest(chest_of(2, 7))
+  tab = open_game(nearly_done(), keepsakes(2, 7))
   tab.click("See the keepsake")
   wait(2s)
   tab.store(:local, "chest", "nonsense", is_heard: each(true, false))
   tab.click("Begin a new quilt")
   tab.store(:local, "game", json.encode(finished_record(14, 6)))
   tab.click("Begin a new quilt")
-  expect saved_seeds(tab) == [14, 13, 1, 2] and tab.stored(:local, "chest.unread") == "nonsense"
+  expect seeds_of(saved_chest(tab)) == [14, 13, 1, 2]
+    and tab.stored(:local, "chest.unread") == "nonsense"
 }

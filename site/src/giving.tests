@@ -1,12 +1,14 @@
 // Giving a keepsake away, as the player sees it.
 import json
-import test_tabs { BrowserTab, css, open_tab, role, wait }
+import test_tabs { BrowserTab, css, role, wait }
 import ./chests { Chest, gift_of }
-import ./helpers { ann, bo, dee, finished, finished_record, game_of, joined, played }
+import ./helpers {
+  ann, bo, dee, finished_record, fooled_by_heirlooms, game_of, joined, played, silas_is_born,
+}
 import ./music_box { Speaker }
 import ./player {
-  Silence, ask, chest_sizes, finish, give_away, headline, link_of, open_game, saves, say_yes,
-  scoreboard, take_out, tally,
+  Silence, another_tab, ask, chest_pages, chest_sizes, finish, give_away, headline, link_of,
+  open_game, saved_chest, saved_game, saves, say_yes, scoreboard, take_out, tally,
 }
 import ./records { Record, record_of }
 
@@ -19,38 +21,10 @@ fn thirteen() -> List<Record> {
   List.filled_by(12, i => finished_record(100 + i, 6)) + [record_of(joined(game_of(ann), [bo]))]
 }
 
-// The player is on seed 2027, where Silas has been born, and has these in the chest.
-fn open_with_chest(quilts: List<Record>) -> BrowserTab {
-  var game = played(2027, [3, 4])
-  game.go_on()
-  tab = open_game(game)
-  tab.store(:local, "chest", json.encode(Chest { quilts }))
-  tab
-}
-
-fn another_tab() -> BrowserTab { open_tab("/", browser: "seed 2027") }
-
 fn question(tab: BrowserTab) -> List<Text> { tab.texts(css("dialog[open] :is(h2, p)")) }
 
-// The surnames on each page of the chest.
-fn pages(tab: BrowserTab) -> List<Text> {
-  tab.click("Cedar chest")
-  var found: List<Text> = [tab.texts(css("dialog li b")).join(" ")]
-  while tab.is_visible("Older") {
-    tab.click("Older")
-    found.push(tab.texts(css("dialog li b")).join(" "))
-  }
-
-  tab.click("Close")
-  found
-}
-
-fn saved_quilts(tab: BrowserTab) -> List<Record> {
-  json.decode<Chest>(tab.stored(:local, "chest") else `{}`).quilts
-}
-
 test "giving a keepsake away asks first, and keeping it changes nothing" {
-  tab = open_with_chest(thirteen())
+  tab = open_game(silas_is_born(), thirteen())
   take_out(tab, 0)
   before = (saves(tab), tab.screen())
   answer = each(0..3)
@@ -67,31 +41,31 @@ test "giving a keepsake away asks first, and keeping it changes nothing" {
     expect (saves(tab), tab.screen()) == before
   }
 
-  expect headline(tab) == "The Bellamy Family Quilt" and saved_quilts(tab) == thirteen()
+  expect headline(tab) == "The Bellamy Family Quilt" and saved_chest(tab).quilts == thirteen()
 }
 
 test "only the Ibarra that was out goes, the others close up, and the game is as it was left" {
-  tab = open_with_chest(thirteen())
+  tab = open_game(silas_is_born(), thirteen())
   before = (tab.stored(:local, "game"), tab.screen())
   take_out(tab, 3)
   give_away(tab)
   expect headline(tab) == "Silas is born" and tally(tab) == ["6", "2", "0 of 3"]
   expect (tab.stored(:local, "game"), tab.screen()) == before
   tab.reload()
-  expect pages(tab)
+  expect chest_pages(tab)
     == ["Bellamy Alder Quill Sutter Kowalski Okafor Marlowe Ibarra Rosen Okafor Sutter Fairweather"]
-  expect saved_quilts(tab) == thirteen().filter(quilt => quilt.seed != 103)
+  expect saved_chest(tab).quilts == thirteen().filter(quilt => quilt.seed != 103)
   expect chest_sizes(tab)[11..] == ["11 patches", "2nd of 2"]
 }
 
 test "a keepsake's scoreboard goes with it" {
-  tab = open_with_chest(thirteen())
+  tab = open_game(silas_is_born(), thirteen())
   take_out(tab, 12)
   ask(tab)
   expect question(tab)
     == ["Give the Fairweather quilt away?", "{for_good} Its scoreboard goes with it."]
   say_yes(tab)
-  expect saved_quilts(tab) == thirteen()[..12] and pages(tab).size == 1
+  expect saved_chest(tab).quilts == thirteen()[..12] and chest_pages(tab).size == 1
 }
 
 test "giving away the quilt that was just finished begins a new one, and empties the chest" {
@@ -107,20 +81,20 @@ test "giving away the quilt that was just finished begins a new one, and empties
     tab.reload()
   }
 
-  expect json.decode<Record>(tab.stored(:local, "game") else "").seed != 2027
+  expect saved_game(tab).seed != 2027
 }
 
 test "giving away an earlier keepsake goes back to the one that was just finished" {
-  tab = open_with_chest(thirteen()[..2])
+  tab = open_game(silas_is_born(), thirteen()[..2])
   tab.store(:local, "game", `{"seed":2027}`)
   _ = finish(tab, [0, 0, 0])
   take_out(tab, 1)
   give_away(tab)
-  expect headline(tab) == "The Marlowe Family Quilt" and pages(tab) == ["Marlowe Alder"]
+  expect headline(tab) == "The Marlowe Family Quilt" and chest_pages(tab) == ["Marlowe Alder"]
 }
 
 test "another game of the same quilt stays in the chest, or can still be finished" {
-  tab = open_with_chest([finished_record(2027, 6), finished_record(2027, 7)])
+  tab = open_game(silas_is_born(), [finished_record(2027, 6), finished_record(2027, 7)])
   take_out(tab, 0)
   give_away(tab)
   expect headline(tab) == "Silas is born" and chest_sizes(tab) == ["7 patches"]
@@ -130,25 +104,25 @@ test "another game of the same quilt stays in the chest, or can still be finishe
 }
 
 test "a keepsake can be given away from a damaged chest, which keeps its other sound records" {
-  tab = open_with_chest([])
+  tab = open_game(silas_is_born())
   text = json.encode(Chest { quilts: thirteen()[..3] }).replace("[\{", "[null,\{")
   tab.store(:local, "chest", text)
   take_out(tab, 1)
   give_away(tab)
   tab.reload()
-  expect pages(tab) == ["Bellamy Quill"] and tab.stored(:local, "chest.unread") == text
+  expect chest_pages(tab) == ["Bellamy Quill"] and tab.stored(:local, "chest.unread") == text
 }
 
 test "a gift that finds storage full is reported, and is saved at the first move with room" {
-  tab = open_with_chest(thirteen()[..2])
+  tab = open_game(silas_is_born(), thirteen()[..2])
   take_out(tab, 0)
   tab.set_storage_full(true)
   give_away(tab)
-  expect tab.count(role(:alert)) == 1 and pages(tab) == ["Alder"]
+  expect tab.count(role(:alert)) == 1 and chest_pages(tab) == ["Alder"]
   tab.set_storage_full(false)
   tab.click(css("#place-0"))
   tab.reload()
-  expect pages(tab) == ["Alder"]
+  expect chest_pages(tab) == ["Alder"]
 }
 
 test "giving away a keepsake whose game is still the saved one saves the game that followed it" {
@@ -183,8 +157,8 @@ test "a double click doesn't answer the question that it opens" {
 
 test "a yes in one tab closes the other's question, and its next keepsake doesn't undo the gift" {
   set_time_limit(120s)
-  first = open_with_chest(thirteen())
-  second = another_tab()
+  first = open_game(silas_is_born(), thirteen())
+  second = another_tab(2027)
   for tab in [first, second] {
     take_out(tab, 1)
     ask(tab)
@@ -194,7 +168,7 @@ test "a yes in one tab closes the other's question, and its next keepsake doesn'
   say_yes(first)
   for tab in [first, second] {
     expect headline(tab) == "Silas is born" and tab.count(css("dialog[open], [role=alert]")) == 0
-    expect pages(tab) == [
+    expect chest_pages(tab) == [
       "Bellamy Quill Ibarra Sutter Kowalski Okafor Marlowe Ibarra Rosen Okafor Sutter Fairweather",
     ]
   }
@@ -206,7 +180,7 @@ test "a yes in one tab closes the other's question, and its next keepsake doesn'
     wait(2s)
   }
 
-  expect pages(second) == [
+  expect chest_pages(second) == [
     "Marlowe Bellamy Quill Ibarra Sutter Kowalski Okafor Marlowe Ibarra Rosen Okafor Sutter",
     "Fairweather",
   ]
@@ -214,8 +188,8 @@ test "a yes in one tab closes the other's question, and its next keepsake doesn'
 }
 
 test "two tabs that are asking about different keepsakes each give away their own" {
-  first = open_with_chest(thirteen()[..4])
-  second = another_tab()
+  first = open_game(silas_is_born(), thirteen()[..4])
+  second = another_tab(2027)
   for (tab, place) in [(first, 0), (second, 2)] {
     take_out(tab, place)
     ask(tab)
@@ -224,13 +198,13 @@ test "two tabs that are asking about different keepsakes each give away their ow
   say_yes(first)
   expect question(second) == ["Give the Quill quilt away?", for_good]
   say_yes(second)
-  for tab in [first, second] { expect pages(tab) == ["Alder Ibarra"] }
+  for tab in [first, second] { expect chest_pages(tab) == ["Alder Ibarra"] }
 }
 
 test "every tab begins the same new quilt when the one that was just finished is given away" {
   first = open_game(played(2027, []))
   _ = finish(first, [0, 0, 0])
-  second = another_tab()
+  second = another_tab(2027)
   ask(second)
   give_away(first)
   expect headline(second) == "Three to remember" and second.screen() == first.screen()
@@ -238,21 +212,21 @@ test "every tab begins the same new quilt when the one that was just finished is
 }
 
 test "the question goes if another tab begins a new quilt, and the keepsake stays" {
-  first = open_game(finished(2027, 6))
+  first = open_game(fooled_by_heirlooms(2027, 6))
   ask(first)
-  another_tab().click("Begin a new quilt")
+  another_tab(2027).click("Begin a new quilt")
   expect question(first) == [] and chest_sizes(first) == ["6 patches"]
 }
 
 test "the question warns of a scoreboard that another tab has just begun" {
-  tab = open_with_chest([record_of(game_of(ann))])
+  tab = open_game(silas_is_born(), [record_of(game_of(ann))])
   take_out(tab, 0)
   ask(tab)
-  _ = open_tab(link_of(bo), browser: "seed 2027")
+  _ = another_tab(2027, link_of(bo))
   expect question(tab)
     == ["Give the Fairweather quilt away?", "{for_good} Its scoreboard goes with it."]
   say_yes(tab)
-  expect saved_quilts(tab) == []
+  expect saved_chest(tab).quilts == []
 }
 
 // The text of a chest that has these quilts, and has given one away.
@@ -262,7 +236,7 @@ fn after_giving(given: Record, quilts: List<Record> = []) -> Text {
 
 test "a tab that slept through a gift doesn't bring it back, whatever it does next" {
   given = finished_record(2027, 6)
-  tab = open_with_chest([given])
+  tab = open_game(silas_is_born(), [given])
   tab.store(:local, "game", json.encode(given))
   tab.store(:local, "chest", after_giving(given), is_heard: false)
   if each(true, false) { tab.store(:local, "game", `{"seed":1}`, is_heard: false) }
@@ -282,19 +256,19 @@ test "a tab that slept through a gift doesn't bring it back, whatever it does ne
 }
 
 test "a yes in a tab that has slept costs nothing that another tab has saved since" {
-  tab = open_game(finished(2027, 6))
+  tab = open_game(fooled_by_heirlooms(2027, 6))
   ask(tab)
-  quilts = [finished_record(1, 7), record_of(finished(2027, 6))]
+  quilts = [finished_record(1, 7), record_of(fooled_by_heirlooms(2027, 6))]
   tab.store(:local, "chest", json.encode(Chest { quilts }), is_heard: false)
   tab.store(:local, "game", `{"seed":2,"touches":[3]}`, is_heard: false)
   say_yes(tab)
   tab.reload()
-  expect tally(tab) == ["4", "1", "0 of 3"] and saved_quilts(tab) == quilts[..1]
+  expect tally(tab) == ["4", "1", "0 of 3"] and saved_chest(tab).quilts == quilts[..1]
 }
 
 test "an old save of a game that was given away doesn't open" {
   given = finished_record(11, 6)
-  tab = open_with_chest([])
+  tab = open_game(silas_is_born())
   tab.store(:local, "chest", after_giving(given))
   tab.store(:local, "game", json.encode(Record { ..given, has_gone_on: each(true, false) }))
   for _ in 0..2 {
@@ -304,25 +278,25 @@ test "an old save of a game that was given away doesn't open" {
 }
 
 test "a tab whose chest couldn't be saved still loses what another gives away" {
-  first = open_with_chest(thirteen()[..2])
+  first = open_game(silas_is_born(), thirteen()[..2])
   first.store(:local, "game", `{"seed":2027,"touches":[0,0,0]}`)
   first.set_storage_full(true)
   first.click("See the keepsake")
   wait(2s)
   first.set_storage_full(false)
-  second = another_tab()
+  second = another_tab(2027)
   take_out(first, 1)
   take_out(second, 0)
   give_away(second)
-  expect headline(first) == "The Marlowe Family Quilt" and pages(first) == ["Marlowe Alder"]
+  expect headline(first) == "The Marlowe Family Quilt" and chest_pages(first) == ["Marlowe Alder"]
   first.click("Begin a new quilt")
-  expect not saved_quilts(second).has(thirteen()[0])
+  expect not saved_chest(second).quilts.has(thirteen()[0])
 }
 
 const fairweather_is_gone = "You gave the Fairweather quilt away"
 
 test "a link neither brings back a quilt that was given away, nor lets it be played again" {
-  tab = open_with_chest(thirteen()[12..])
+  tab = open_game(silas_is_born(), thirteen()[12..])
   tab.store(:local, "name", `"Ann"`)
   take_out(tab, 0)
   give_away(tab)
@@ -342,7 +316,7 @@ test "a link neither brings back a quilt that was given away, nor lets it be pla
 }
 
 test "an invitation doesn't restart a quilt that another tab has since finished and given away" {
-  tab = open_with_chest([])
+  tab = open_game(silas_is_born())
   tab.visit(link_of(bo))
   tab.store(:local, "chest", after_giving(record_of(game_of(ann))), is_heard: each(true, false))
   tab.click("Take the challenge")
@@ -352,10 +326,10 @@ test "an invitation doesn't restart a quilt that another tab has since finished 
 }
 
 test "friends still join another game of that quilt, but the player's own link adds nobody" {
-  tab = open_with_chest([record_of(game_of(dee)), record_of(game_of(ann))])
+  tab = open_game(silas_is_born(), [record_of(game_of(dee)), record_of(game_of(ann))])
   tab.store(:local, "name", `"Ann"`)
   take_out(tab, 1)
   give_away(tab)
   for friend in [ann, bo] { tab.visit(link_of(friend)) }
-  expect scoreboard(tab) == ["1 Bo 7", "2 You 0"] and saved_quilts(tab).size == 1
+  expect scoreboard(tab) == ["1 Bo 7", "2 You 0"] and saved_chest(tab).quilts.size == 1
 }

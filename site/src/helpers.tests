@@ -22,6 +22,19 @@ pub fn flawless(seed: Int, rounds: Int) -> Game {
   played(seed, List.filled_by(rounds, round => round + 3))
 }
 
+pub fn gone_on(take game: Game) -> Game {
+  game.go_on()
+  game
+}
+
+// A game with no mistakes, in which the newest of this many patches is being sought.
+pub fn seeking(seed: Int, size: Int) -> Game { gone_on(flawless(seed, size - 4)) }
+
+// Seed 2027 after guesses 3 and 4. It's the Marlowe quilt.
+pub fn silas_is_born() -> Game { seeking(2027, 6) }
+
+pub fn restored(record: Record) -> Game { record.replay() else panic("no game could go that way") }
+
 // A finished game of 17 patches. The last three newcomers were each passed over for their favorite.
 pub fn fooled_by_twins(seed: Int) -> Game {
   var game = flawless(seed, 11)
@@ -30,8 +43,12 @@ pub fn fooled_by_twins(seed: Int) -> Game {
     game.touch(place_of(game, game.quilt.patches[number].favorite else panic("no favorite")))
   }
 
-  game.go_on()
-  game
+  gone_on(game)
+}
+
+// A finished game of this many patches, in which the last three were passed over for the heirlooms.
+pub fn fooled_by_heirlooms(seed: Int, size: Int) -> Game {
+  gone_on(played(seed, List.filled_by(size - 6, round => round + 3) + [0, 1, 2]))
 }
 
 // Each count is within four standard deviations of an even share.
@@ -40,18 +57,16 @@ pub fn is_even(counts: [Int]) -> Bool {
   counts.all(count => (F64(count) - share).abs() < 4.0 * share.sqrt())
 }
 
-// A finished game of this many patches, in which the last three were passed over for the heirlooms.
-pub fn finished(seed: Int, size: Int) -> Game {
-  var game = played(seed, List.filled_by(size - 6, round => round + 3) + [0, 1, 2])
-  game.go_on()
-  game
-}
-
 // The save of a finished game of this many patches, which ended with three guesses at the first.
 pub fn finished_record(seed: Int, size: Int) -> Record {
   touches: List<Size> =
     List.filled_by(size - 3, round => if round < size - 6 { round + 3 } else { 0 })
   Record { seed, touches, has_gone_on: true }
+}
+
+// Seeds 1 to `count` in that order, each finished with this many patches.
+pub fn keepsakes(count: Int, size: Int) -> List<Record> {
+  List.filled_by(count, i => finished_record(i + 1, size))
 }
 
 // Four players of seed 11, who found 5, 7, 5 and 0 newcomers.

@@ -1,26 +1,19 @@
 import json
 import random
-import test_tabs { BrowserTab, css, open_tab, wait }
+import test_tabs { css, open_tab, wait }
 import ./chests { Chest }
 import ./friends { Friend }
-import ./helpers { ann, bo, cy, dee, finished_record, game_of, joined, played }
+import ./helpers {
+  ann, bo, cy, dee, finished_record, game_of, joined, played, restored, seeking, silas_is_born,
+}
 import ./music_box { Speaker }
 import ./player {
-  Silence, chest_sizes, give_away, headline, link_of, open_game, patches, saves, scoreboard,
-  take_out, tally,
+  Silence, another_tab, chest_sizes, give_away, headline, link_of, open_game, patches, saved_chest,
+  saved_game, saves, scoreboard, take_out, tally,
 }
 import ./records { Record, record_of }
 
 with test_tabs, Speaker = Silence {}
-
-// The player is on seed 2027, where Silas has been born, and has these in the chest.
-fn open_with_chest(quilts: List<Record>) -> BrowserTab {
-  var game = played(2027, [3, 4])
-  game.go_on()
-  tab = open_game(game)
-  tab.store(:local, "chest", json.encode(Chest { quilts }))
-  tab
-}
 
 test "a damaged link says so, changes nothing and leaves the address" {
   (part, damaged) = each(
@@ -67,7 +60,7 @@ test "a player's own link shows their keepsake, with no scoreboard" {
 test "friends join a keepsake in the chest, which keeps its place, and the game is left alone" {
   set_time_limit(120s)
   later = List.filled_by(12, i => finished_record(100 + i, 6))
-  tab = open_with_chest(later + [record_of(game_of(ann))])
+  tab = open_game(silas_is_born(), later + [record_of(game_of(ann))])
   game = tab.stored(:local, "game")
   for friend in [dee, cy, bo, cy] {
     tab.visit(link_of(friend))
@@ -86,7 +79,7 @@ test "friends join a keepsake in the chest, which keeps its place, and the game 
 
 test "a friend joins the earliest keepsake of a quilt, and a link from a later one adds nobody" {
   unfinished = Record { seed: 11, touches: [3] }
-  tab = open_with_chest([record_of(game_of(dee)), record_of(game_of(ann)), unfinished])
+  tab = open_game(silas_is_born(), [record_of(game_of(dee)), record_of(game_of(ann)), unfinished])
   tab.store(:local, "name", `"Dee"`)
   tab.visit(link_of(dee))
   tab.visit(link_of(bo))
@@ -107,10 +100,9 @@ test "a friend who joins a finished game joins its keepsake too, which isn't dou
 }
 
 test "a friend joins the quilt that's being played, in every tab" {
-  var game = joined(played(11, [3, 4, 5]), [ann])
-  game.go_on()
+  game = joined(seeking(11, 7), [ann])
   first = open_game(game)
-  second = open_tab("/", browser: "seed 11")
+  second = another_tab(11)
   before = patches(first)
   first.visit(link_of(bo))
   for tab in [first, second] {
@@ -127,7 +119,7 @@ test "a friend joins the quilt that's being played, in every tab" {
 
 test "a link doesn't interrupt the resewing, in its own tab or another" {
   first = open_game(played(11, [3]))
-  second = open_tab("/", browser: "seed 11")
+  second = another_tab(11)
   first.click("Welcome the next baby")
   wait(200ms)
   each(first, second).visit(link_of(bo))
@@ -136,9 +128,9 @@ test "a link doesn't interrupt the resewing, in its own tab or another" {
 }
 
 test "a keepsake that's out keeps up with links in other tabs" {
-  first = open_with_chest([record_of(game_of(ann))])
+  first = open_game(silas_is_born(), [record_of(game_of(ann))])
   first.visit(link_of(dee))
-  second = open_tab(link_of(bo), browser: "seed 2027")
+  second = another_tab(2027, link_of(bo))
   for tab in [first, second] { expect scoreboard(tab) == ["1 Bo 7", "2 You 5", "3 Dee 0"] }
 }
 
@@ -151,11 +143,11 @@ test "a tab that missed another's move doesn't take it back for a link" {
 }
 
 test "a link closes whatever would hide its quilt" {
-  tab = open_with_chest([record_of(game_of(ann))])
+  tab = open_game(silas_is_born(), [record_of(game_of(ann))])
   tab.click(each("Cedar chest", "Start over"))
   tab.visit(link_of(bo))
   expect tab.count(css("dialog[open]")) == 0 and tab.is_visible("You came 2nd of 2.")
-  tab.visit(link_of(bo).replace("quilt=11", "quilt=2027"))
+  tab.visit(link_of(bo, 2027))
   expect tally(tab) == ["6", "2", "7", "0 of 3"]
   tab.click("Start over")
   expect tab.is_visible("Unpick it")
@@ -193,7 +185,7 @@ test "random runs of links, guesses and gifts, in two tabs, save what a plain mo
   run = each(0..24)
   var rng = random.new(run)
   var model = Model { game: Record { seed: 11, touches: [0, 0] } }
-  var tab = open_game(played(11, [0, 0])), other = open_tab("/", browser: "seed 11")
+  var tab = open_game(played(11, [0, 0])), other = another_tab(11)
 
   // The later runs begin with some keepsakes, and are the ones that give any away.
   has_gifts = run >= 16
@@ -213,7 +205,7 @@ test "random runs of links, guesses and gifts, in two tabs, save what a plain mo
         is_given = model.seeds_given.has(seed)
         is_new =
           seed != model.game.seed and model.chest.all(kept => kept.seed != seed) and not is_given
-        tab.visit(link_of(friend).replace("quilt=11", "quilt={seed}"))
+        tab.visit(link_of(friend, seed))
         expect tab.count(css("#invitation")) == Int(is_new)
         expect tab.count(css(".at-stake")) == Int(is_new and model.mistakes() < 3)
         if is_new {
@@ -226,7 +218,7 @@ test "random runs of links, guesses and gifts, in two tabs, save what a plain mo
       }
       :find | :miss => if model.mistakes() < 3 {
         model.game.touches.push(if step == :find { model.game.touches.size + 3 } else { 0 })
-        quilt = (model.game.replay() else panic("it's a game")).quilt
+        quilt = restored(model.game).quilt
         _ = player.next_birth(tab)
         player.touch(tab, quilt.patches[model.game.touches.last() else 0].design.description())
       }
@@ -240,8 +232,8 @@ test "random runs of links, guesses and gifts, in two tabs, save what a plain mo
       :other_tab => (tab, other) = (other, tab)
     }
 
-    expect json.decode<Record>(tab.stored(:local, "game") else "") == model.game
-    expect json.decode<Chest>(tab.stored(:local, "chest") else `{}`).quilts == model.chest
+    expect saved_game(tab) == model.game
+    expect saved_chest(tab).quilts == model.chest
     expect tally(tab) == tally(other) and tab.address() == "/"
   }
 }

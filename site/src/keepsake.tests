@@ -1,5 +1,5 @@
 import test_tabs { css, open_tab }
-import ./helpers { finished, fooled_by_twins }
+import ./helpers { fooled_by_heirlooms, fooled_by_twins }
 import ./music_box { Speaker }
 import ./player { Silence, finish, open_game, patches, sample_game, tally }
 
@@ -78,11 +78,11 @@ test "the keepsake says how each twin differs from the patch that it was confuse
 }
 
 test "a mix-up shows the newcomer's favorite, if it has one" {
-  tab = open_game(finished(11, 20))
+  tab = open_game(fooled_by_heirlooms(11, 20))
   expect tab.count(css(".mix-ups .favorite")) == 3
   expect tab.texts(css(".mix-ups li:first-child .favorite p"))
     == ["Jamal’s borrows its piecing, print and main color from Ada’s."]
   expect tab.name_of(css(".mix-ups li:first-child .favorite .swatch"))
     == "Schoolhouse in plum rings with sky"
-  expect open_game(finished(12, 6)).count(css(".favorite")) == 0
+  expect open_game(fooled_by_heirlooms(12, 6)).count(css(".favorite")) == 0
 }

@@ -3,7 +3,7 @@ import test_tabs { BrowserTab, css, open_tab, role, wait }
 import ./chests { Chest }
 import ./friends { Friend }
 import ./games { Game }
-import ./helpers { ann, bo, dee, eve, game_of, joined, played }
+import ./helpers { ann, bo, dee, eve, game_of, gone_on, joined, played, silas_is_born }
 import ./music_box { Speaker }
 import ./player {
   Silence, chest_sizes, finish, headline, link_of, next_birth, open_game, saves, scoreboard, tally,
@@ -18,11 +18,6 @@ const marlowe_warning =
 fn invitation(tab: BrowserTab) -> List<Text> { tab.texts(css("#invitation p")) }
 
 fn warnings(tab: BrowserTab) -> List<Text> { tab.texts(css(".at-stake")) }
-
-fn gone_on(take game: Game) -> Game {
-  game.go_on()
-  game
-}
 
 test "Bo takes Ann's challenge in a fresh browser, and beats her" {
   set_time_limit(120s)
@@ -78,9 +73,7 @@ test "the invitation has the name as it was typed, and counts one newcomer" {
 }
 
 test "the invitation warns of a quilt that's begun, and declining it changes nothing" {
-  tab = open_game(
-    each(gone_on(played(2027, [3, 4])), gone_on(Game(2027)), joined(Game(2027), [dee]))
-  )
+  tab = open_game(each(silas_is_born(), gone_on(Game(2027)), joined(Game(2027), [dee])))
   before = (saves(tab), tab.screen())
   tab.visit(link_of(bo))
   tab.reload()

@@ -1,6 +1,6 @@
 import test_tabs { css, open_tab, wait }
 import ./friends { Friend }
-import ./helpers { ann, bo, dee, flawless, joined, place_of, played }
+import ./helpers { ann, bo, dee, flawless, joined, place_of, played, seeking }
 import ./music_box { Speaker }
 import ./player { Silence, headline, next_birth, open_game, patches, tally, touch }
 
@@ -112,8 +112,7 @@ test "the tally has a cross for a mistake, and none for the two that are left" {
 }
 
 test "a burst of three or four clicks only answers, and a later click goes on" {
-  var game = flawless(11, 14)
-  game.go_on()
+  game = seeking(11, 18)
   tab = open_game(game)
   jamal = css("#place-{place_of(game, 17)}")
   for _ in 0..each(3, 4) { tab.click(jamal) }
@@ -126,8 +125,7 @@ test "a burst of three or four clicks only answers, and a later click goes on" {
 
 test "a burst only answers, however long it lasts and whichever patch it's on" {
   set_time_limit(120s)
-  var game = Game(1)
-  game.go_on()
+  game = seeking(1, 4)
   tab = open_game(game)
   (number, found, mistakes) = each((3, "1", "0 of 3"), (0, "0", "1 of 3"))
   patch = css("#place-{place_of(game, number)}")

@@ -1,10 +1,11 @@
 // Plays the page as a person would, by remembering what was on it.
 import json
-import test_tabs { BrowserTab, css, open_blank_tab, wait }
+import test_tabs { BrowserTab, css, open_blank_tab, open_tab, wait }
+import ./chests { Chest }
 import ./friends { Friend }
 import ./games { Game }
 import ./music_box { Note, Speaker }
-import ./records { record_of }
+import ./records { Record, record_of }
 
 pub data Silence {}
 
@@ -12,12 +13,23 @@ pub Silence is Speaker {
   fn play(self, _phrase: [Note]) {}
 }
 
-// Opens the page in a browser of its own, where this game was saved.
-pub fn open_game(game: Game) -> BrowserTab {
-  tab = open_blank_tab(browser: "seed {game.quilt.seed}")
+// Opens the page where this game was saved, and these quilts are in the chest. Each seed has a
+// browser of its own, unless one is named.
+pub fn open_game(game: Game, quilts: List<Record> = [], browser: Str? = none) -> BrowserTab {
+  tab = open_blank_tab(browser: browser else "seed {game.quilt.seed}")
   tab.store(:local, "game", json.encode(record_of(game)))
+  if not quilts.is_empty() { tab.store(:local, "chest", json.encode(Chest { quilts })) }
   tab.visit("/")
   tab
+}
+
+// Opens a second tab in the browser that `open_game` used for this seed.
+pub fn another_tab(seed: Int, address: Str = "/") -> BrowserTab {
+  open_tab(address, browser: "seed {seed}")
+}
+
+pub fn two_tabs(game: Game, quilts: List<Record> = []) -> (BrowserTab, BrowserTab) {
+  (open_game(game, quilts), another_tab(game.quilt.seed))
 }
 
 // The description of the patch in each place.
@@ -40,6 +52,13 @@ pub fn next_birth(tab: BrowserTab) -> Text {
   added = after.filter(patch => not before.has(patch))
   expect added.size == 1 and after.size == before.size + 1 and before.all(patch => after.has(patch))
   added[0]
+}
+
+// Presses the story's button, whatever it says, and waits for the resewing.
+pub fn go_on(tab: BrowserTab) {
+  pause()
+  tab.click(css(".story button"))
+  wait(2s)
 }
 
 pub fn tally(tab: BrowserTab) -> List<Text> { tab.texts(css(".tally dd")) }
@@ -88,6 +107,19 @@ pub fn chest_sizes(tab: BrowserTab) -> List<Text> {
   sizes
 }
 
+// The surnames on each page of the chest.
+pub fn chest_pages(tab: BrowserTab) -> List<Text> {
+  tab.click("Cedar chest")
+  var found: List<Text> = [tab.texts(css("dialog li b")).join(" ")]
+  while tab.is_visible("Older") {
+    tab.click("Older")
+    found.push(tab.texts(css("dialog li b")).join(" "))
+  }
+
+  tab.click("Close")
+  found
+}
+
 // The latest keepsake is in place 0.
 pub fn take_out(tab: BrowserTab, place: Int) {
   tab.click("Cedar chest")
@@ -108,13 +140,21 @@ pub fn give_away(tab: BrowserTab) {
 // Each row's place, name and score.
 pub fn scoreboard(tab: BrowserTab) -> List<Text> { tab.texts(css(".scoreboard tbody tr")) }
 
-// The address of this player's challenge to seed 11.
-pub fn link_of(friend: Friend) -> Text {
+// The address of this player's challenge.
+pub fn link_of(friend: Friend, seed: Int = 11) -> Text {
   guesses = friend.touches.map(touched => "{touched}").join("-")
-  "/#quilt=11&from={friend.name.percent_encode()}&guesses={guesses}"
+  "/#quilt={seed}&from={friend.name.percent_encode()}&guesses={guesses}"
 }
 
 // All that's in storage.
 pub fn saves(tab: BrowserTab) -> List<(Text, Text?)> {
   tab.stored_keys(:local).sorted().map(key => (key, tab.stored(:local, key)))
+}
+
+pub fn saved_game(tab: BrowserTab) -> Record {
+  json.decode<Record>(tab.stored(:local, "game") else "")
+}
+
+pub fn saved_chest(tab: BrowserTab) -> Chest {
+  json.decode<Chest>(tab.stored(:local, "chest") else `{}`)
 }

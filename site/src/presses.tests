@@ -1,15 +1,10 @@
 import test_tabs { BrowserTab, css, wait }
 import ./games { Game }
-import ./helpers { ann, finished, flawless, place_of, played }
+import ./helpers { ann, flawless, fooled_by_heirlooms, gone_on, place_of, played, silas_is_born }
 import ./music_box { Speaker }
 import ./player { Silence, headline, link_of, open_game, tally }
 
 with test_tabs, Speaker = Silence {}
-
-fn gone_on(take game: Game) -> Game {
-  game.go_on()
-  game
-}
 
 // Clicks the target, and goes on clicking that spot, whatever comes to be there.
 fn click_on_spot(tab: BrowserTab, target: Str, count: Int, gap: Duration) {
@@ -40,7 +35,7 @@ test "nine clicks that begin by going on make no guess in the next round" {
 }
 
 test "Enter pressed twice doesn't skip the answer, and a later Enter goes on" {
-  tab = open_game(gone_on(flawless(2027, 2)))
+  tab = open_game(silas_is_born())
   tab.press_in(css("#place-0"), "enter")
   wait(150ms)
   tab.press("enter")
@@ -52,7 +47,7 @@ test "Enter pressed twice doesn't skip the answer, and a later Enter goes on" {
 }
 
 test "Enter pressed twice doesn't skip the heirlooms" {
-  tab = open_game(finished(2027, 6))
+  tab = open_game(fooled_by_heirlooms(2027, 6))
   tab.press_in("Begin a new quilt", "enter")
   wait(150ms)
   tab.press("enter")
@@ -72,7 +67,7 @@ test "on any screen, a burst leaves the game where its first press alone would" 
     (answered, css("#place-{place_of(answered, 10)}")),
     (answered, "Welcome the next baby"),
     (played(2027, [0, 0, 0]), "See the keepsake"),
-    (finished(2027, 6), "Begin a new quilt"),
+    (fooled_by_heirlooms(2027, 6), "Begin a new quilt"),
     (seeking, "Not now"),
     (answered, "Not now"),
     (seeking, "Take the challenge"),
@@ -104,7 +99,7 @@ test "on any screen, a burst leaves the game where its first press alone would" 
 
 test "moving to another patch or button and pressing it works at once" {
   set_time_limit(120s)
-  game = gone_on(flawless(2027, 2))
+  game = silas_is_born()
   tab = open_game(game)
   newest = css("#place-{place_of(game, 5)}")
   match each(0..5) {
@@ -131,7 +126,7 @@ test "moving to another patch or button and pressing it works at once" {
 
 test "clicks that wander a little, over the edge of a patch, are one burst until a pause" {
   set_time_limit(120s)
-  tab = open_game(gone_on(flawless(2027, 2)))
+  tab = open_game(silas_is_born())
   wait(1s)
   (quilt, patch) = (tab.bounding_box(css("#quilt")), tab.bounding_box(css("#place-0")))
   for (x, gap) in [(-6.0, 0ms), (6.0, 499ms), (8.0, 499ms), (8.0, 500ms)] {

@@ -1,49 +1,29 @@
 // Saving, with several tabs and with storage that's sometimes full.
 import json
 import random
-import test_tabs { BrowserTab, css, open_blank_tab, open_tab, wait }
+import test_tabs { BrowserTab, css, wait }
 import ./chests { Chest }
 import ./friends { Friend }
-import ./helpers { ann, bo, cy, dee, finished_record, flawless }
+import ./games { Game }
+import ./helpers {
+  ann, bo, cy, dee, finished_record, flawless, gone_on, joined, played, restored, seeking,
+  silas_is_born,
+}
 import ./music_box { Speaker }
 import ./player {
-  Silence, finish, give_away, headline, link_of, pause, saves, scoreboard, take_out, tally,
+  Silence, another_tab, chest_pages, chest_sizes, finish, give_away, go_on, headline, link_of,
+  open_game, pause, saved_chest, saved_game, saves, scoreboard, take_out, tally, touch, two_tabs,
 }
-import ./records { Record }
+import ./records { Record, record_of }
 
 with test_tabs, Speaker = Silence {}
 
 const bellamy = finished_record(100, 6)
 const alder = finished_record(101, 6)
 
-fn open_saved(game: Record, quilts: List<Record>, browser: Str) -> BrowserTab {
-  tab = open_blank_tab(browser: browser)
-  tab.store(:local, "game", json.encode(game))
-  tab.store(:local, "chest", json.encode(Chest { quilts }))
-  tab.visit("/")
-  tab
-}
-
-fn two_tabs(game: Record, quilts: List<Record> = []) -> (BrowserTab, BrowserTab) {
-  (open_saved(game, quilts, "tab"), open_tab("/", browser: "tab"))
-}
-
-fn go_on(tab: BrowserTab) {
-  pause()
-  tab.click(css(".story button"))
-  wait(2s)
-}
-
-fn surnames(tab: BrowserTab) -> List<Text> {
-  tab.click("Cedar chest")
-  found = tab.texts(css("dialog li b"))
-  tab.click("Close")
-  found
-}
-
 // The first tab has finished Marlowe with no room to save it, and now there's room again.
 fn after_a_full_moment() -> (BrowserTab, BrowserTab) {
-  (first, second) = two_tabs(Record { seed: 2027, touches: [0, 0, 0] }, [bellamy, alder])
+  (first, second) = two_tabs(played(2027, [0, 0, 0]), [bellamy, alder])
   first.set_storage_full(true)
   go_on(first)
   first.set_storage_full(false)
@@ -52,25 +32,25 @@ fn after_a_full_moment() -> (BrowserTab, BrowserTab) {
 
 test "a tab that couldn't save a keepsake saves its next, though another has changed the chest" {
   (first, second) = after_a_full_moment()
-  take_out(second, surnames(second).size - 1)
+  take_out(second, chest_sizes(second).size - 1)
   give_away(second)
   first.click("Begin a new quilt")
   _ = finish(first, [0, 0, 0])
   latest = headline(first).replace("The ", "").replace(" Family Quilt", "")
   first.click("Begin a new quilt")
   first.reload()
-  expect surnames(first) == [latest, "Marlowe", "Bellamy"]
+  expect chest_pages(first) == ["{latest} Marlowe Bellamy"]
 }
 
 test "a tab that couldn't save a keepsake saves a challenge, though another has changed the chest" {
   (first, second) = after_a_full_moment()
-  take_out(second, surnames(second).size - 1)
+  take_out(second, chest_sizes(second).size - 1)
   give_away(second)
   first.visit(link_of(ann))
   first.click("Take the challenge")
   _ = player.play(first, [3])
   first.reload()
-  expect tally(first) == ["4", "1", "5", "0 of 3"] and surnames(first) == ["Marlowe", "Bellamy"]
+  expect tally(first) == ["4", "1", "5", "0 of 3"] and chest_pages(first) == ["Marlowe Bellamy"]
 }
 
 test "a tab that couldn't save a keepsake saves a gift, though another has changed the chest" {
@@ -82,20 +62,12 @@ test "a tab that couldn't save a keepsake saves a gift, though another has chang
   take_out(first, 2)
   give_away(first)
   first.reload()
-  expect surnames(first) == ["Marlowe", "Bellamy"]
-}
-
-fn saved_chest(tab: BrowserTab) -> Chest {
-  json.decode<Chest>(tab.stored(:local, "chest") else `{}`)
-}
-
-fn open_link(tab: BrowserTab, seed: Int, friend: Friend) {
-  tab.visit(link_of(friend).replace("quilt=11", "quilt={seed}"))
+  expect chest_pages(first) == ["Marlowe Bellamy"]
 }
 
 // Takes Dee's challenge to this quilt, and plays it to its keepsake.
 fn finish_challenge(tab: BrowserTab, seed: Int) {
-  open_link(tab, seed, dee)
+  tab.visit(link_of(dee, seed))
   tab.click("Take the challenge")
   _ = finish(tab, [0, 0, 0])
 }
@@ -109,7 +81,7 @@ test "whichever tab does what, and whenever storage is full, the chest ends up w
   set_time_limit(240s)
   var rng = random.new(each(0..20))
   var quilts = [100, 101, 102].map(seed => finished_record(seed, 6))
-  (first, second) = two_tabs(Record { seed: 2027 }, quilts)
+  (first, second) = two_tabs(Game(2027), quilts)
   tabs = [first, second]
 
   // A tab is only sure to have the first keepsakes, and those that it has finished.
@@ -122,7 +94,7 @@ test "whichever tab does what, and whenever storage is full, the chest ends up w
     place = rng.below(quilts.size + 2)
     if not is_last and place < quilts.size and known[who].has(quilts[place].seed) {
       friend = Friend { ..ann, name: "Friend {step}" }
-      open_link(tabs[who], quilts[place].seed, friend)
+      tabs[who].visit(link_of(friend, quilts[place].seed))
       quilts[place].friends.push(friend)
       if rng.below(2) == 0 {
         give_away(tabs[who])
@@ -136,11 +108,11 @@ test "whichever tab does what, and whenever storage is full, the chest ends up w
   }
 
   expect contents(saved_chest(first).quilts) == contents(quilts)
-  expect surnames(first) == surnames(second)
+  expect chest_pages(first) == chest_pages(second)
 }
 
 test "a chest that's cleared out of the browser isn't put back by a tab that added to it" {
-  (tab, _) = two_tabs(Record { seed: 2027 }, [bellamy])
+  (tab, _) = two_tabs(Game(2027), [bellamy])
   finish_challenge(tab, 11)
   tab.click("Begin a new quilt")
   tab.store(:local, "chest", none, is_heard: each(true, false))
@@ -148,27 +120,24 @@ test "a chest that's cleared out of the browser isn't put back by a tab that add
   expect contents(saved_chest(tab).quilts) == [(12, ["Dee"])]
 }
 
-fn saved_game(tab: BrowserTab) -> Record { json.decode<Record>(tab.stored(:local, "game") else "") }
-
-fn touch(tab: BrowserTab, seed: Int, number: Int) {
+// Touches the patch that has this number in this seed's quilt, after a pause.
+fn guess(tab: BrowserTab, seed: Int, number: Int) {
   quilt = flawless(seed, 9).quilt
   pause()
-  player.touch(tab, quilt.patches[number].design.description())
+  touch(tab, quilt.patches[number].design.description())
 }
 
 // The first tab has touched this patch with no room to save that, and now there's room again.
-fn after_an_unsaved_guess(game: Record, number: Int) -> (BrowserTab, BrowserTab) {
+fn after_an_unsaved_guess(game: Game, number: Int) -> (BrowserTab, BrowserTab) {
   (first, second) = two_tabs(game)
   first.set_storage_full(true)
-  touch(first, game.seed, number)
+  guess(first, game.quilt.seed, number)
   first.set_storage_full(false)
   (first, second)
 }
 
-const silas_is_born = Record { seed: 2027, touches: [3, 4], has_gone_on: true }
-
 test "a tab with an unsaved guess shows the challenge that another has taken, and carries on" {
-  (first, second) = after_an_unsaved_guess(silas_is_born, 0)
+  (first, second) = after_an_unsaved_guess(silas_is_born(), 0)
   second.visit(link_of(ann))
   second.click("Take the challenge")
   _ = player.play(second, [3, 4])
@@ -180,7 +149,7 @@ test "a tab with an unsaved guess shows the challenge that another has taken, an
 }
 
 test "a friend who joins in another tab is kept along with an unsaved guess" {
-  (first, second) = after_an_unsaved_guess(Record { ..silas_is_born, seed: 11 }, 1)
+  (first, second) = after_an_unsaved_guess(seeking(11, 6), 1)
   second.visit(link_of(ann))
   go_on(first)
   first.reload()
@@ -188,8 +157,8 @@ test "a friend who joins in another tab is kept along with an unsaved guess" {
 }
 
 test "a quilt whose third mistake wasn't saved goes into the chest as it gives way" {
-  (first, second) = after_an_unsaved_guess(Record { ..silas_is_born, touches: [0, 0] }, 0)
-  touch(second, 2027, 5)
+  (first, second) = after_an_unsaved_guess(gone_on(played(2027, [0, 0])), 0)
+  guess(second, 2027, 5)
   first.reload()
   expect tally(first) == ["6", "1", "2 of 3"]
   expect saved_chest(first).quilts == [finished_record(2027, 6)]
@@ -200,12 +169,12 @@ type News = heard | woken | at_a_move
 
 test "whatever two tabs have played, unsaved guesses stand only if they carry on the saved game" {
   set_time_limit(240s)
-  (tab, _) = two_tabs(Record { seed: 11, touches: [0], has_gone_on: true })
+  (tab, _) = two_tabs(gone_on(played(11, [0])))
   tab.set_storage_full(true)
   mine = Record { seed: 11, touches: each<List<Size>>([0, 4], [0, 0, 0]), friends: [bo] }
   for round, number in mine.touches[1..] {
     if round > 0 { go_on(tab) }
-    touch(tab, 11, number)
+    guess(tab, 11, number)
   }
 
   tab.visit(link_of(bo))
@@ -246,11 +215,11 @@ test "whatever two tabs have played, unsaved guesses stand only if they carry on
 }
 
 test "no move in a tab that has slept replaces the newer game that it missed" {
-  (game, presses) = each<(Record, List<Text>)>(
-    (silas_is_born, [css("#place-0")]),
-    (silas_is_born, ["Start over", "Unpick it"]),
-    (Record { seed: 2027, touches: [3] }, ["Welcome the next baby"]),
-    (finished_record(2027, 6), ["Begin a new quilt"]),
+  (game, presses) = each<(Game, List<Text>)>(
+    (silas_is_born(), [css("#place-0")]),
+    (silas_is_born(), ["Start over", "Unpick it"]),
+    (played(2027, [3]), ["Welcome the next baby"]),
+    (restored(finished_record(2027, 6)), ["Begin a new quilt"]),
   )
   (tab, _) = two_tabs(game)
   newer = Record { seed: 11, touches: [3, 4], friends: [ann] }
@@ -267,15 +236,15 @@ type Change = friend_to_game | friend_to_keepsake | gift | next_move
 fn make_change(tab: BrowserTab, change: Change, who: Int) {
   match change {
     :next_move => if tab.is_visible("Begin a new quilt") {
-      open_link(tab, 12, dee)
+      tab.visit(link_of(dee, 12))
       tab.click("Take the challenge")
     } else if tab.is_visible("See the keepsake") {
       go_on(tab)
     } else {
-      touch(tab, 11, 0)
+      guess(tab, 11, 0)
     }
-    :friend_to_game => open_link(tab, 11, [ann, bo][who])
-    :friend_to_keepsake => open_link(tab, 100, [ann, bo][who])
+    :friend_to_game => tab.visit(link_of([ann, bo][who], 11))
+    :friend_to_keepsake => tab.visit(link_of([ann, bo][who], 100))
     :gift => {
       tab.click("Cedar chest")
       tab.click(css("dialog li button", showing: ["Bellamy", "Alder"][who]))
@@ -296,15 +265,11 @@ fn outcome(tab: BrowserTab) -> Text {
 
 test "any two changes that are saved together end as they would have, had they taken turns" {
   set_time_limit(240s)
-  game = each(
-    Record { ..silas_is_born, seed: 11 },
-    Record { seed: 11, touches: [0, 0, 0] },
-    finished_record(11, 6),
-  )
-  quilts = [game, bellamy, alder].filter(quilt => quilt.is_keepsake())
+  game = each(seeking(11, 6), played(11, [0, 0, 0]), restored(finished_record(11, 6)))
+  quilts = [record_of(game), bellamy, alder].filter(quilt => quilt.is_keepsake())
   (mine, theirs) = (Change.all[each(0..4)], Change.all[each(0..4)])
   [tab, rival, in_turn] = ["tab", "rival", "in turn"].map(
-    browser => open_saved(game, quilts, browser)
+    browser => open_game(game, quilts, browser)
   ) else panic("there are three")
 
   // The rival hasn't heard of this tab's change, and its own is saved last.
@@ -325,20 +290,20 @@ test "any two changes that are saved together end as they would have, had they t
 }
 
 test "friends who tie are in the same order in every tab, though they arrived together" {
-  (tab, _) = two_tabs(silas_is_born, [finished_record(11, 6)])
+  (tab, _) = two_tabs(silas_is_born(), [finished_record(11, 6)])
 
   // The second time, the keepsake has Ann already as it's taken out.
   for _ in 0..2 { tab.visit(link_of(ann)) }
   theirs = Chest { quilts: [Record { ..finished_record(11, 6), friends: [cy] }] }
   tab.store(:local, "chest", json.encode(theirs))
-  for either in [tab, open_tab(link_of(cy), browser: "tab")] {
+  for either in [tab, another_tab(2027, link_of(cy))] {
     expect scoreboard(either) == ["1 Cy 5", "1 Ann 5", "3 You 0"]
   }
 }
 
 test "a tab that slept while its challenge was begun again doesn't bring back the first try" {
   again = Record { seed: 11, friends: [ann] }
-  (tab, _) = two_tabs(again)
+  (tab, _) = two_tabs(restored(again))
   _ = player.play(tab, [0, 0])
   tab.hide()
   wait(1m)
@@ -348,11 +313,11 @@ test "a tab that slept while its challenge was begun again doesn't bring back th
 }
 
 test "a guess that has long been unsaved outlasts links that load together" {
-  game = Record { ..silas_is_born, seed: 11 }
+  game = seeking(11, 6)
   (tab, _) = after_an_unsaved_guess(game, 1)
   wait(1m)
   for friend in [ann, bo] {
-    tab.store(:local, "game", json.encode(Record { ..game, friends: [friend] }))
+    tab.store(:local, "game", json.encode(record_of(joined(game, [friend]))))
   }
 
   expect saved_game(tab) == Record { seed: 11, touches: [3, 4, 1], friends: [bo, ann] }

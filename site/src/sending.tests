@@ -1,5 +1,5 @@
 import test_tabs { css }
-import ./helpers { ann, bo, finished, game_of, joined }
+import ./helpers { ann, bo, fooled_by_heirlooms, game_of, joined }
 import ./music_box { Speaker }
 import ./player { Silence, open_game }
 
@@ -47,7 +47,7 @@ test "a keepsake from the chest gives its own link, at the page's own address" {
 test "the longest name and a long link fit the smallest phones" {
   set_time_limit(120s)
   (width, height) = each((320, 480), (568, 280))
-  tab = open_game(finished(11, 64))
+  tab = open_game(fooled_by_heirlooms(11, 64))
   tab.resize(width, height)
   tab.click("Challenge a friend")
   tab.type("Your name", "🧵".repeat(20))

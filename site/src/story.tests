@@ -1,7 +1,9 @@
 import test_tabs { BoundingBox, BrowserTab, css, wait }
 import ./friends { Friend }
 import ./games { Game }
-import ./helpers { ann, bo, finished, finished_record, flawless, joined, place_of, played }
+import ./helpers {
+  ann, bo, finished_record, fooled_by_heirlooms, joined, place_of, played, restored, seeking,
+}
 import ./music_box { Speaker }
 import ./player { Silence, open_game }
 
@@ -21,12 +23,6 @@ fn holds(outer: BoundingBox, inner: BoundingBox) -> Bool {
     and inner.x + inner.width <= outer.x + outer.width
     and outer.y <= inner.y
     and inner.y + inner.height <= outer.y + outer.height
-}
-
-fn seeking(seed: Int, size: Int) -> Game {
-  var game = flawless(seed, size - 4)
-  game.go_on()
-  game
 }
 
 fn after_touching_ida() -> (BrowserTab, BoundingBox) {
@@ -106,7 +102,7 @@ test "on a small phone, the page opens with its marked patches in view" {
 
 test "on a small phone, the keepsake's cards hold their contents" {
   set_time_limit(120s)
-  (tab, _) = small_phone_showing(finished(1, 18))
+  (tab, _) = small_phone_showing(fooled_by_heirlooms(1, 18))
   expect_cards_to_hold_their_contents(tab)
   tab.click(css("#place-0"))
   expect_cards_to_hold_their_contents(tab)
@@ -154,7 +150,7 @@ test "the quilt stays still when an answer makes the card taller than the window
 
 test "on a phone, the keepsake's card has no blank bands, and its buttons are in view" {
   set_time_limit(120s)
-  tab = open_game(finished(11, 20))
+  tab = open_game(fooled_by_heirlooms(11, 20))
   tab.resize(390, 780)
   screen = BoundingBox { x: 0.0, y: 0.0, width: 390.0, height: 780.0 }
   for label in ["Challenge a friend", "Begin a new quilt"] {
@@ -175,7 +171,7 @@ fn places_on_page(tab: BrowserTab, parts: Str) -> List<BoundingBox> {
 test "on a phone, touching each patch in turn moves no button, and leaves no blank band" {
   set_time_limit(240s)
   (width, height) = each((390, 780), (320, 480), (568, 280))
-  tab = open_game(finished_record(11, 20).keepsake() else panic("it's finished"))
+  tab = open_game(restored(finished_record(11, 20)))
   tab.resize(width, height)
   buttons = places_on_page(tab, ".keepsake footer button")
   expect buttons.size == 4
@@ -199,7 +195,7 @@ test "on a phone, touching each patch in turn moves no button, and leaves no bla
 
 test "the question about giving a keepsake away fits a small phone" {
   set_time_limit(120s)
-  (tab, screen) = small_phone_showing(joined(finished(11, 20), [bo]))
+  (tab, screen) = small_phone_showing(joined(fooled_by_heirlooms(11, 20), [bo]))
   tab.click("Give it away")
   expect not tab.overflows_horizontally(css("html, dialog"))
   expect tab.bounding_boxes(css("dialog, dialog button")).all(box => holds(screen, box))
