@@ -1,6 +1,6 @@
 // Giving a keepsake away, as the player sees it.
 import json
-import test_tabs { BrowserTab, css, role, wait }
+import test_tabs { BrowserTab, css, wait }
 import ./chests { Chest, gift_of }
 import ./helpers {
   ann, bo, dee, finished_record, fooled_by_heirlooms, game_of, joined, played, silas_is_born,
@@ -101,48 +101,6 @@ test "another game of the same quilt stays in the chest, or can still be finishe
   tab.store(:local, "game", `{"seed":2027}`)
   _ = finish(tab, [0, 1, 2])
   expect chest_sizes(tab) == ["6 patches", "7 patches"]
-}
-
-test "a keepsake can be given away from a damaged chest, which keeps its other sound records" {
-  tab = open_game(silas_is_born())
-  text = json.encode(Chest { quilts: thirteen()[..3] }).replace("[\{", "[null,\{")
-  tab.store(:local, "chest", text)
-  take_out(tab, 1)
-  give_away(tab)
-  tab.reload()
-  expect chest_pages(tab) == ["Bellamy Quill"] and tab.stored(:local, "chest.unread") == text
-}
-
-test "a gift that finds storage full is reported, and is saved at the first move with room" {
-  tab = open_game(silas_is_born(), thirteen()[..2])
-  take_out(tab, 0)
-  tab.set_storage_full(true)
-  give_away(tab)
-  expect tab.count(role(:alert)) == 1 and chest_pages(tab) == ["Alder"]
-  tab.set_storage_full(false)
-  tab.click(css("#place-0"))
-  tab.reload()
-  expect chest_pages(tab) == ["Alder"]
-}
-
-test "giving away a keepsake whose game is still the saved one saves the game that followed it" {
-  tab = open_game(played(2027, [0, 0, 0]))
-  tab.click("See the keepsake")
-  wait(2s)
-  tab.set_storage_full(true)
-  if each(true, false) {
-    tab.click("Begin a new quilt")
-  } else {
-    tab.visit(link_of(bo))
-    tab.click("Take the challenge")
-  }
-
-  followed = (tally(tab), player.patches(tab))
-  tab.set_storage_full(false)
-  take_out(tab, 0)
-  give_away(tab)
-  tab.reload()
-  expect (tally(tab), player.patches(tab)) == followed and chest_sizes(tab) == []
 }
 
 test "a double click doesn't answer the question that it opens" {
@@ -255,17 +213,6 @@ test "a tab that slept through a gift doesn't bring it back, whatever it does ne
   expect chest_sizes(tab) == ["7 patches"]
 }
 
-test "a yes in a tab that has slept costs nothing that another tab has saved since" {
-  tab = open_game(fooled_by_heirlooms(2027, 6))
-  ask(tab)
-  quilts = [finished_record(1, 7), record_of(fooled_by_heirlooms(2027, 6))]
-  tab.store(:local, "chest", json.encode(Chest { quilts }), is_heard: false)
-  tab.store(:local, "game", `{"seed":2,"touches":[3]}`, is_heard: false)
-  say_yes(tab)
-  tab.reload()
-  expect tally(tab) == ["4", "1", "0 of 3"] and saved_chest(tab).quilts == quilts[..1]
-}
-
 test "an old save of a game that was given away doesn't open" {
   given = finished_record(11, 6)
   tab = open_game(silas_is_born())
@@ -275,22 +222,6 @@ test "an old save of a game that was given away doesn't open" {
     expect headline(tab) == "Three to remember"
     tab.reload()
   }
-}
-
-test "a tab whose chest couldn't be saved still loses what another gives away" {
-  first = open_game(silas_is_born(), thirteen()[..2])
-  first.store(:local, "game", `{"seed":2027,"touches":[0,0,0]}`)
-  first.set_storage_full(true)
-  first.click("See the keepsake")
-  wait(2s)
-  first.set_storage_full(false)
-  second = another_tab(2027)
-  take_out(first, 1)
-  take_out(second, 0)
-  give_away(second)
-  expect headline(first) == "The Marlowe Family Quilt" and chest_pages(first) == ["Marlowe Alder"]
-  first.click("Begin a new quilt")
-  expect not saved_chest(second).quilts.has(thirteen()[0])
 }
 
 const fairweather_is_gone = "You gave the Fairweather quilt away"

@@ -1,3 +1,5 @@
+import json
+import ./chests { Chest }
 import ./friends { Friend }
 import ./games { Game }
 import ./records { Record }
@@ -33,6 +35,9 @@ pub fn seeking(seed: Int, size: Int) -> Game { gone_on(flawless(seed, size - 4))
 // Seed 2027 after guesses 3 and 4. It's the Marlowe quilt.
 pub fn silas_is_born() -> Game { seeking(2027, 6) }
 
+// Seed 13, just past its third mistake.
+pub fn nearly_done() -> Game { played(13, [0, 0, 0]) }
+
 pub fn restored(record: Record) -> Game { record.replay() else panic("no game could go that way") }
 
 // A finished game of 17 patches. The last three newcomers were each passed over for their favorite.
@@ -67,6 +72,18 @@ pub fn finished_record(seed: Int, size: Int) -> Record {
 // Seeds 1 to `count` in that order, each finished with this many patches.
 pub fn keepsakes(count: Int, size: Int) -> List<Record> {
   List.filled_by(count, i => finished_record(i + 1, size))
+}
+
+pub const bellamy = finished_record(100, 6)
+pub const alder = finished_record(101, 6)
+
+pub fn chest_text(quilts: List<Record>) -> Text { json.encode(Chest { quilts }) }
+
+pub fn seeds_of(chest: Chest) -> List<Int> { chest.quilts.map(record => record.seed) }
+
+// Each keepsake's seed, and its friends' names. Both are sorted.
+pub fn contents(quilts: [Record]) -> List<(Int, List<Text>)> {
+  quilts.map(quilt => (quilt.seed, quilt.friends.map(friend => friend.name).sorted())).sorted()
 }
 
 // Four players of seed 11, who found 5, 7, 5 and 0 newcomers.

@@ -1,10 +1,9 @@
-import json
 import random
 import test_tabs { css, open_tab, wait }
-import ./chests { Chest }
 import ./friends { Friend }
 import ./helpers {
-  ann, bo, cy, dee, finished_record, game_of, joined, played, restored, seeking, silas_is_born,
+  ann, bo, chest_text, cy, dee, finished_record, game_of, joined, played, restored, seeking,
+  silas_is_born,
 }
 import ./music_box { Speaker }
 import ./player {
@@ -134,14 +133,6 @@ test "a keepsake that's out keeps up with links in other tabs" {
   for tab in [first, second] { expect scoreboard(tab) == ["1 Bo 7", "2 You 5", "3 Dee 0"] }
 }
 
-test "a tab that missed another's move doesn't take it back for a link" {
-  tab = open_game(played(11, [3]))
-  tab.store(:local, "game", `{"seed":11,"touches":[3,0]}`, is_heard: false)
-  tab.visit(link_of(bo))
-  tab.reload()
-  expect tally(tab) == ["5", "1", "7", "1 of 3"]
-}
-
 test "a link closes whatever would hide its quilt" {
   tab = open_game(silas_is_born(), [record_of(game_of(ann))])
   tab.click(each("Cedar chest", "Start over"))
@@ -191,7 +182,7 @@ test "random runs of links, guesses and gifts, in two tabs, save what a plain mo
   has_gifts = run >= 16
   if has_gifts {
     model.chest = [103, 12, 108].map(seed => finished_record(seed, 6))
-    tab.store(:local, "chest", json.encode(Chest { quilts: model.chest }))
+    tab.store(:local, "chest", chest_text(model.chest))
     other.reload()
   }
 

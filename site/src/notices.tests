@@ -1,5 +1,5 @@
 import json
-import test_tabs { BrowserTab, css, open_tab, role, wait }
+import test_tabs { BrowserTab, css, open_tab, wait }
 import ./chests { Chest }
 import ./friends { Friend }
 import ./games { Game }
@@ -151,18 +151,6 @@ test "two tabs that are invited to one quilt both join it" {
   second.click("Take the challenge")
   _ = finish(first, [0, 0, 0])
   for tab in [first, second] { expect scoreboard(tab) == ["1 Bo 7", "2 Ann 5", "3 You 0"] }
-}
-
-test "a challenge that's taken when storage is full is saved at the first move with room" {
-  tab = open_game(played(2027, [0, 0, 0]))
-  tab.set_storage_full(true)
-  tab.visit(link_of(bo))
-  tab.click("Take the challenge")
-  expect tab.count(role(:alert)) == 1 and headline(tab) == "Three to remember"
-  tab.set_storage_full(false)
-  _ = next_birth(tab)
-  tab.reload()
-  expect tally(tab) == ["4", "0", "7", "0 of 3"] and chest_sizes(tab) == ["6 patches"]
 }
 
 test "a friend who found 900 can be challenged on the smallest phone" {

@@ -4,6 +4,7 @@ import test_tabs { BrowserTab, css, open_blank_tab, open_tab, wait }
 import ./chests { Chest }
 import ./friends { Friend }
 import ./games { Game }
+import ./helpers { chest_text, flawless }
 import ./music_box { Note, Speaker }
 import ./records { Record, record_of }
 
@@ -18,7 +19,7 @@ pub Silence is Speaker {
 pub fn open_game(game: Game, quilts: List<Record> = [], browser: Str? = none) -> BrowserTab {
   tab = open_blank_tab(browser: browser else "seed {game.quilt.seed}")
   tab.store(:local, "game", json.encode(record_of(game)))
-  if not quilts.is_empty() { tab.store(:local, "chest", json.encode(Chest { quilts })) }
+  if not quilts.is_empty() { tab.store(:local, "chest", chest_text(quilts)) }
   tab.visit("/")
   tab
 }
@@ -52,6 +53,13 @@ pub fn next_birth(tab: BrowserTab) -> Text {
   added = after.filter(patch => not before.has(patch))
   expect added.size == 1 and after.size == before.size + 1 and before.all(patch => after.has(patch))
   added[0]
+}
+
+// Touches the patch that has this number in this seed's quilt, after a pause.
+pub fn guess(tab: BrowserTab, seed: Int, number: Int) {
+  quilt = flawless(seed, 9).quilt
+  pause()
+  touch(tab, quilt.patches[number].design.description())
 }
 
 // Presses the story's button, whatever it says, and waits for the resewing.
@@ -94,6 +102,13 @@ pub fn finish(tab: BrowserTab, touches: [Int]) -> Babies {
   tab.click("See the keepsake")
   wait(1100ms)
   babies
+}
+
+pub fn see_keepsake_and_reload(tab: BrowserTab) {
+  pause()
+  tab.click("See the keepsake")
+  wait(2s)
+  tab.reload()
 }
 
 // The newest patches are 3 to 9. Patch 1 is taken for 5 and for 9, and patch 4 for 7.

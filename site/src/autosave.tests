@@ -1,130 +1,158 @@
-// Saving, with several tabs and with storage that's sometimes full.
+// Saving the game, with several tabs and with storage that's sometimes full.
 import json
-import random
-import test_tabs { BrowserTab, css, wait }
-import ./chests { Chest }
-import ./friends { Friend }
+import test_tabs { BrowserTab, css, open_tab, role, wait }
 import ./games { Game }
 import ./helpers {
-  ann, bo, cy, dee, finished_record, flawless, gone_on, joined, played, restored, seeking,
-  silas_is_born,
+  alder, ann, bellamy, bo, contents, dee, finished_record, gone_on, joined, played, restored,
+  seeking, silas_is_born,
 }
 import ./music_box { Speaker }
 import ./player {
-  Silence, another_tab, chest_pages, chest_sizes, finish, give_away, go_on, headline, link_of,
-  open_game, pause, saved_chest, saved_game, saves, scoreboard, take_out, tally, touch, two_tabs,
+  Silence, chest_sizes, finish, give_away, go_on, guess, headline, link_of, next_birth, open_game,
+  patches, play, saved_chest, saved_game, saves, take_out, tally, touch, two_tabs,
 }
 import ./records { Record, record_of }
 
 with test_tabs, Speaker = Silence {}
 
-const bellamy = finished_record(100, 6)
-const alder = finished_record(101, 6)
-
-// The first tab has finished Marlowe with no room to save it, and now there's room again.
-fn after_a_full_moment() -> (BrowserTab, BrowserTab) {
-  (first, second) = two_tabs(played(2027, [0, 0, 0]), [bellamy, alder])
-  first.set_storage_full(true)
-  go_on(first)
-  first.set_storage_full(false)
-  (first, second)
+test "a reload keeps the round, and doesn't take back a mistake" {
+  tab = open_tab("/")
+  _ = play(tab, [3, 0])
+  tab.reload()
+  expect tally(tab) == ["5", "1", "1 of 3"] and tab.count(css(".mark-mistaken")) == 1
+  newest = next_birth(tab)
+  before = patches(tab)
+  tab.reload()
+  expect patches(tab) == before and tab.count(css(".mark")) == 0
+  touch(tab, newest)
+  expect tally(tab) == ["6", "2", "1 of 3"]
 }
 
-test "a tab that couldn't save a keepsake saves its next, though another has changed the chest" {
-  (first, second) = after_a_full_moment()
-  take_out(second, chest_sizes(second).size - 1)
-  give_away(second)
-  first.click("Begin a new quilt")
-  _ = finish(first, [0, 0, 0])
-  latest = headline(first).replace("The ", "").replace(" Family Quilt", "")
-  first.click("Begin a new quilt")
-  first.reload()
-  expect chest_pages(first) == ["{latest} Marlowe Bellamy"]
+test "a damaged save starts a new game" {
+  tab = open_tab("/")
+  tab.store(:local, "game", each("nonsense", `{"seed":1,"touches":[99]}`))
+  tab.reload()
+  expect tally(tab) == ["3", "0", "0 of 3"]
 }
 
-test "a tab that couldn't save a keepsake saves a challenge, though another has changed the chest" {
-  (first, second) = after_a_full_moment()
-  take_out(second, chest_sizes(second).size - 1)
-  give_away(second)
-  first.visit(link_of(ann))
-  first.click("Take the challenge")
-  _ = player.play(first, [3])
-  first.reload()
-  expect tally(first) == ["4", "1", "5", "0 of 3"] and chest_pages(first) == ["Marlowe Bellamy"]
-}
-
-test "a tab that couldn't save a keepsake saves a gift, though another has changed the chest" {
-  (first, second) = after_a_full_moment()
-
-  // Simulated storage is too full even for the game's last step, which real storage has room for.
-  go_on(second)
-  second.click("Begin a new quilt")
-  take_out(first, 2)
-  give_away(first)
-  first.reload()
-  expect chest_pages(first) == ["Marlowe Bellamy"]
-}
-
-// Takes Dee's challenge to this quilt, and plays it to its keepsake.
-fn finish_challenge(tab: BrowserTab, seed: Int) {
-  tab.visit(link_of(dee, seed))
-  tab.click("Take the challenge")
+test "the game can be played to the end when nothing can be saved" {
+  tab = open_tab("/")
+  tab.set_storage_full(true)
   _ = finish(tab, [0, 0, 0])
+  expect tab.count(css(".tag")) == 6
 }
 
-// Each keepsake's seed, and its friends' names. Both are sorted.
-fn contents(quilts: [Record]) -> List<(Int, List<Text>)> {
-  quilts.map(quilt => (quilt.seed, quilt.friends.map(friend => friend.name).sorted())).sorted()
+test "coming back to a tab doesn't undo the moves that couldn't be saved" {
+  tab = open_tab("/")
+  _ = play(tab, [3])
+  tab.set_storage_full(true)
+  for _ in 0..2 { touch(tab, next_birth(tab)) }
+  tab.hide()
+  tab.show()
+  expect tally(tab) == ["6", "3", "0 of 3"]
 }
 
-test "whichever tab does what, and whenever storage is full, the chest ends up with all of it" {
-  set_time_limit(240s)
-  var rng = random.new(each(0..20))
-  var quilts = [100, 101, 102].map(seed => finished_record(seed, 6))
-  (first, second) = two_tabs(Game(2027), quilts)
-  tabs = [first, second]
+test "a tab whose save is erased while it's resewing still shows its quilt, and can go on" {
+  tab = open_game(played(1, [3]))
+  tab.click("Welcome the next baby")
+  tab.store(:local, "game", none, is_heard: false)
+  wait(2s)
+  expect tab.count(css(".gathering")) == 0
+  _ = next_birth(tab)
+  expect tally(tab) == ["5", "1", "0 of 3"]
+}
 
-  // A tab is only sure to have the first keepsakes, and those that it has finished.
-  var known = [[100, 101, 102].list(), [100, 101, 102].list()]
-  for step in 0..10 {
-    // Each tab has the last of its moves when there's room.
-    is_last = step >= 8
-    who = if is_last { step % 2 } else { rng.below(2) }
-    first.set_storage_full(not is_last and rng.below(2) == 0)
-    place = rng.below(quilts.size + 2)
-    if not is_last and place < quilts.size and known[who].has(quilts[place].seed) {
-      friend = Friend { ..ann, name: "Friend {step}" }
-      tabs[who].visit(link_of(friend, quilts[place].seed))
-      quilts[place].friends.push(friend)
-      if rng.below(2) == 0 {
-        give_away(tabs[who])
-        _ = quilts.remove(place)
-      }
-    } else {
-      finish_challenge(tabs[who], step)
-      quilts.push(Record { ..finished_record(step, 6), friends: [dee] })
-      known[who].push(step)
-    }
+test "a challenge that's taken when storage is full is saved at the first move with room" {
+  tab = open_game(played(2027, [0, 0, 0]))
+  tab.set_storage_full(true)
+  tab.visit(link_of(bo))
+  tab.click("Take the challenge")
+  expect tab.count(role(:alert)) == 1 and headline(tab) == "Three to remember"
+  tab.set_storage_full(false)
+  _ = next_birth(tab)
+  tab.reload()
+  expect tally(tab) == ["4", "0", "7", "0 of 3"] and chest_sizes(tab) == ["6 patches"]
+}
+
+test "giving away a keepsake whose game is still the saved one saves the game that followed it" {
+  tab = open_game(played(2027, [0, 0, 0]))
+  tab.click("See the keepsake")
+  wait(2s)
+  tab.set_storage_full(true)
+  if each(true, false) {
+    tab.click("Begin a new quilt")
+  } else {
+    tab.visit(link_of(bo))
+    tab.click("Take the challenge")
   }
 
-  expect contents(saved_chest(first).quilts) == contents(quilts)
-  expect chest_pages(first) == chest_pages(second)
+  followed = (tally(tab), patches(tab))
+  tab.set_storage_full(false)
+  take_out(tab, 0)
+  give_away(tab)
+  tab.reload()
+  expect (tally(tab), patches(tab)) == followed and chest_sizes(tab) == []
 }
 
-test "a chest that's cleared out of the browser isn't put back by a tab that added to it" {
-  (tab, _) = two_tabs(Game(2027), [bellamy])
-  finish_challenge(tab, 11)
-  tab.click("Begin a new quilt")
-  tab.store(:local, "chest", none, is_heard: each(true, false))
-  finish_challenge(tab, 12)
-  expect contents(saved_chest(tab).quilts) == [(12, ["Dee"])]
+test "two tabs that go on at the same moment add one patch, and share one guess" {
+  first = open_tab("/")
+  _ = play(first, [3])
+  second = open_tab("/")
+  first.click("Welcome the next baby")
+  wait(200ms)
+  second.click("Welcome the next baby")
+  wait(2s)
+  expect patches(first).size == 5 and patches(second) == patches(first)
+  second.click(css("#place-0"))
+  wait(1s)
+  expect headline(first) == headline(second) and first.is_visible("Welcome the next baby")
 }
 
-// Touches the patch that has this number in this seed's quilt, after a pause.
-fn guess(tab: BrowserTab, seed: Int, number: Int) {
-  quilt = flawless(seed, 9).quilt
-  pause()
-  touch(tab, quilt.patches[number].design.description())
+test "a tab that slept through a mistake catches up, and can't take it back" {
+  tab = open_tab("/")
+  tab.store(:local, "game", `{"seed":1,"has_gone_on":true}`)
+  expect tally(tab) == ["4", "0", "0 of 3"]
+  tab.hide()
+  tab.store(:local, "game", `{"seed":1,"touches":[0]}`, is_heard: false)
+  tab.show()
+  expect tally(tab) == ["4", "0", "1 of 3"]
+}
+
+test "a tab that's frozen while it's resewing doesn't take back another tab's mistake" {
+  tab = open_game(played(1, []))
+  tab.click("Welcome the next baby")
+  tab.hide()
+  tab.store(:local, "game", `{"seed":1,"touches":[0]}`, is_heard: false)
+  wait(2s)
+  tab.show()
+  expect tally(tab) == ["4", "0", "1 of 3"]
+}
+
+test "a move that has waited never saves over a newer game" {
+  set_time_limit(120s)
+  newer = each(
+    Record { seed: 2, touches: [3, 4] },
+    Record { seed: 1, touches: [0, 0, 0] },
+    Record { seed: 1, touches: [0, 0, 0], has_gone_on: true },
+  )
+  tab = open_game(played(1, [0, 0]))
+  tab.click(each("Welcome the next baby", "Start over"))
+  wait(each(0ms, 300ms, 700ms))
+  tab.hide()
+  tab.store(:local, "game", json.encode(newer), is_heard: each(true, false))
+  wait(each(0s, 2s))
+  tab.show()
+  if tab.is_visible("Unpick it") { tab.click("Unpick it") }
+  wait(2s)
+  expect tab.stored(:local, "game") == json.encode(newer)
+}
+
+test "a tab that missed another's move doesn't take it back for a link" {
+  tab = open_game(played(11, [3]))
+  tab.store(:local, "game", `{"seed":11,"touches":[3,0]}`, is_heard: false)
+  tab.visit(link_of(bo))
+  tab.reload()
+  expect tally(tab) == ["5", "1", "7", "1 of 3"]
 }
 
 // The first tab has touched this patch with no room to save that, and now there's room again.
@@ -140,7 +168,7 @@ test "a tab with an unsaved guess shows the challenge that another has taken, an
   (first, second) = after_an_unsaved_guess(silas_is_born(), 0)
   second.visit(link_of(ann))
   second.click("Take the challenge")
-  _ = player.play(second, [3, 4])
+  _ = play(second, [3, 4])
   expect tally(first) == ["5", "2", "5", "0 of 3"] and first.screen().contains("Ann found it.")
   go_on(first)
   for tab in [first, second] { expect tally(tab) == ["6", "2", "5", "0 of 3"] }
@@ -206,9 +234,9 @@ test "whatever two tabs have played, unsaved guesses stand only if they carry on
   }
 
   expect saved_game(tab) == expected
-  shown = player.patches(tab)
+  shown = patches(tab)
   tab.reload()
-  expect player.patches(tab) == shown
+  expect patches(tab) == shown
   is_in_chest = mine.touches.size == 3 and (not is_carried_on or news == :at_a_move)
   expect saved_chest(tab).quilts.map(quilt => quilt.touches)
     == if is_in_chest { [mine.touches].list() } else { [] }
@@ -289,22 +317,10 @@ test "any two changes that are saved together end as they would have, had they t
   expect outcome(tab) == outcome(in_turn)
 }
 
-test "friends who tie are in the same order in every tab, though they arrived together" {
-  (tab, _) = two_tabs(silas_is_born(), [finished_record(11, 6)])
-
-  // The second time, the keepsake has Ann already as it's taken out.
-  for _ in 0..2 { tab.visit(link_of(ann)) }
-  theirs = Chest { quilts: [Record { ..finished_record(11, 6), friends: [cy] }] }
-  tab.store(:local, "chest", json.encode(theirs))
-  for either in [tab, another_tab(2027, link_of(cy))] {
-    expect scoreboard(either) == ["1 Cy 5", "1 Ann 5", "3 You 0"]
-  }
-}
-
 test "a tab that slept while its challenge was begun again doesn't bring back the first try" {
   again = Record { seed: 11, friends: [ann] }
   (tab, _) = two_tabs(restored(again))
-  _ = player.play(tab, [0, 0])
+  _ = play(tab, [0, 0])
   tab.hide()
   wait(1m)
   tab.store(:local, "game", json.encode(again), is_heard: false)
