@@ -2,15 +2,9 @@
 import json
 import test_tabs { BrowserTab, css, open_tab, role, wait }
 import ./games { Game }
-import ./helpers {
-  alder, ann, bellamy, bo, contents, dee, finished_record, gone_on, joined, played, restored,
-  seeking, silas_is_born,
-}
+import ./helpers { alder, ann, bellamy, bo, contents, dee, finished_record, gone_on, joined, played, restored, seeking, silas_is_born }
 import ./music_box { Speaker }
-import ./player {
-  Silence, chest_sizes, finish, give_away, go_on, guess, headline, link_of, next_birth, open_game,
-  patches, play, saved_chest, saved_game, saves, take_out, tally, touch, two_tabs,
-}
+import ./player { Silence, chest_sizes, finish, give_away, go_on, guess, headline, link_of, next_birth, open_game, patches, play, saved_chest, saved_game, saves, take_out, tally, touch, two_tabs }
 import ./records { Record, record_of }
 
 with test_tabs, Speaker = Silence {}

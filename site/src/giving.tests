@@ -2,14 +2,9 @@
 import json
 import test_tabs { BrowserTab, css, wait }
 import ./chests { Chest, gift_of }
-import ./helpers {
-  ann, bo, dee, finished_record, fooled_by_heirlooms, game_of, joined, played, silas_is_born,
-}
+import ./helpers { ann, bo, dee, finished_record, fooled_by_heirlooms, game_of, joined, played, silas_is_born }
 import ./music_box { Speaker }
-import ./player {
-  Silence, another_tab, ask, chest_pages, chest_sizes, finish, give_away, headline, link_of,
-  open_game, saved_chest, saved_game, saves, say_yes, scoreboard, take_out, tally,
-}
+import ./player { Silence, another_tab, ask, chest_pages, chest_sizes, finish, give_away, headline, link_of, open_game, saved_chest, saved_game, saves, say_yes, scoreboard, take_out, tally }
 import ./records { Record, record_of }
 
 with test_tabs, Speaker = Silence {}
@@ -101,16 +96,6 @@ test "another game of the same quilt stays in the chest, or can still be finishe
   tab.store(:local, "game", `{"seed":2027}`)
   _ = finish(tab, [0, 1, 2])
   expect chest_sizes(tab) == ["6 patches", "7 patches"]
-}
-
-test "a double click doesn't answer the question that it opens" {
-  set_time_limit(120s)
-  (width, height) = each((1280, 800), (390, 780), (320, 480))
-  tab = open_game(game_of(ann))
-  tab.resize(width, height)
-  tab.double_click("Give it away")
-  wait(1s)
-  expect headline(tab) == "The Fairweather Family Quilt"
 }
 
 test "a yes in one tab closes the other's question, and its next keepsake doesn't undo the gift" {

@@ -1,6 +1,7 @@
-import test_tabs { css, open_tab }
-import ./helpers { fooled_by_heirlooms, fooled_by_twins }
+import test_tabs { BoundingBox, BrowserTab, css, open_tab }
+import ./helpers { bo, finished_record, fooled_by_heirlooms, fooled_by_twins, joined, restored }
 import ./music_box { Speaker }
+import ./phones { expect_cards_to_hold_their_contents, holds, phone_showing, small_phone_showing }
 import ./player { Silence, finish, open_game, patches, sample_game, tally }
 
 with test_tabs, Speaker = Silence {}
@@ -85,4 +86,82 @@ test "a mix-up shows the newcomer's favorite, if it has one" {
   expect tab.name_of(css(".mix-ups li:first-child .favorite .swatch"))
     == "Schoolhouse in plum rings with sky"
   expect open_game(fooled_by_heirlooms(12, 6)).count(css(".favorite")) == 0
+}
+
+test "the keepsake fits a narrow phone" {
+  set_time_limit(120s)
+  tab = open_tab("/")
+  tab.resize(320, 640)
+  _ = finish(tab, [0, 1, 2])
+  expect not tab.overflows_horizontally(css("html"))
+}
+
+test "on any phone and at any size of quilt, the keepsake fits and its lifelines show" {
+  set_time_limit(120s)
+  size = each(6, 64)
+  tab = phone_showing(fooled_by_heirlooms(1, size))
+  expect not tab.overflows_horizontally(css("html"))
+  stitches = tab.bounding_boxes(css("tbody tr:first-child .stitch"))
+  expect stitches.size == size - 3 and stitches.all(stitch => stitch.width > 1.0)
+}
+
+test "on a small phone, the keepsake's cards hold their contents" {
+  set_time_limit(120s)
+  (tab, _) = small_phone_showing(fooled_by_heirlooms(1, 18))
+  expect_cards_to_hold_their_contents(tab)
+  tab.click(css("#place-0"))
+  expect_cards_to_hold_their_contents(tab)
+}
+
+test "on a phone, the keepsake's card has no blank bands, and its buttons are in view" {
+  set_time_limit(120s)
+  tab = open_game(fooled_by_heirlooms(11, 20))
+  tab.resize(390, 780)
+  screen = BoundingBox { x: 0.0, y: 0.0, width: 390.0, height: 780.0 }
+  for label in ["Challenge a friend", "Begin a new quilt"] {
+    expect holds(screen, tab.bounding_box(label))
+  }
+
+  if each(false, true) { tab.click("Clara’s patch") }
+  words = tab.bounding_boxes(css(".details > *")).sum(part => part.height)
+  expect tab.bounding_box(css(".details")).height < words + 40.0
+}
+
+// The boxes of these parts, as they'd be if the page weren't scrolled.
+fn places_on_page(tab: BrowserTab, parts: Str) -> List<BoundingBox> {
+  top = tab.bounding_box(css("main")).y
+  tab.bounding_boxes(css(parts)).map(box => BoundingBox { ..box, y: box.y - top })
+}
+
+test "on a phone, touching each patch in turn moves no button, and leaves no blank band" {
+  set_time_limit(240s)
+  (width, height) = each((390, 780), (320, 480), (568, 280))
+  tab = open_game(restored(finished_record(11, 20)))
+  tab.resize(width, height)
+  buttons = places_on_page(tab, ".keepsake footer button")
+  expect buttons.size == 4
+  if width == 390 { expect buttons.all(box => box.y + box.height <= 780.0) }
+  for place in 0..20 {
+    tab.click(css("#place-{place}"))
+    expect places_on_page(tab, ".keepsake footer button") == buttons
+    expect not tab.overflows_horizontally(css("html, .keepsake .label"))
+
+    // No gap is as tall as a line and a half.
+    story = tab.bounding_box(css(".details"))
+    var bottom = story.y
+    for part in tab.bounding_boxes(css(".details > *")) {
+      expect 0.0 < part.y - bottom < 30.0
+      bottom = part.y + part.height
+    }
+
+    expect 0.0 < story.y + story.height - bottom < 30.0
+  }
+}
+
+test "the question about giving a keepsake away fits a small phone" {
+  set_time_limit(120s)
+  (tab, screen) = small_phone_showing(joined(fooled_by_heirlooms(11, 20), [bo]))
+  tab.click("Give it away")
+  expect not tab.overflows_horizontally(css("html, dialog"))
+  expect tab.bounding_boxes(css("dialog, dialog button")).all(box => holds(screen, box))
 }

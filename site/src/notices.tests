@@ -5,9 +5,7 @@ import ./friends { Friend }
 import ./games { Game }
 import ./helpers { ann, bo, dee, eve, game_of, gone_on, joined, played, silas_is_born }
 import ./music_box { Speaker }
-import ./player {
-  Silence, chest_sizes, finish, headline, link_of, next_birth, open_game, saves, scoreboard, tally,
-}
+import ./player { Silence, chest_sizes, finish, headline, link_of, next_birth, open_game, saves, scoreboard, tally }
 import ./records { record_of }
 
 with test_tabs, Speaker = Silence {}

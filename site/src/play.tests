@@ -1,6 +1,6 @@
 import test_tabs { css, open_tab, wait }
 import ./friends { Friend }
-import ./helpers { ann, bo, dee, flawless, joined, place_of, played, seeking }
+import ./helpers { ann, bo, dee, flawless, joined, played }
 import ./music_box { Speaker }
 import ./player { Silence, headline, next_birth, open_game, patches, tally, touch }
 
@@ -39,26 +39,6 @@ test "a mistake shows both patches, and can't be made twice in a round" {
   expect headline(tab) == "No, that one is {tab.texts(css(".mark-mistaken"))[0]}’s"
 }
 
-test "touching the newest patch again goes on, but a double click doesn't" {
-  tab = open_tab("/")
-  newest = next_birth(tab)
-  tab.double_click(css(".spot[aria-label=\"{newest}\"]"))
-  wait(2s)
-  expect tally(tab) == ["4", "1", "0 of 3"]
-  touch(tab, newest)
-  wait(2s)
-  expect tally(tab) == ["5", "1", "0 of 3"]
-}
-
-test "impatient clicks add one patch, and don't count as a guess" {
-  tab = open_tab("/")
-  tab.double_click("Welcome the next baby")
-  wait(600ms)
-  tab.fire_event(css("#place-3"), "click")
-  wait(3s)
-  expect tally(tab) == ["4", "0", "0 of 3"]
-}
-
 test "a round can be played with the arrow keys and Enter" {
   tab = open_tab("/")
   newest = next_birth(tab)
@@ -76,17 +56,6 @@ test "a round can be played with the arrow keys and Enter" {
   tab.press("enter")
   wait(2s)
   expect tally(tab) == ["5", "1", "0 of 3"]
-}
-
-test "holding Enter down doesn't skip the answer" {
-  tab = open_tab("/")
-  tab.focus(next_birth(tab))
-  tab.key_down("enter")
-  wait(1s)
-  tab.key_repeat("enter")
-  tab.key_up("enter")
-  wait(2s)
-  expect tally(tab) == ["4", "1", "0 of 3"]
 }
 
 test "the hint is that of the newcomer's generation, at both ends of each" {
@@ -109,35 +78,6 @@ test "the hint is that of the newcomer's generation, at both ends of each" {
 test "the tally has a cross for a mistake, and none for the two that are left" {
   tab = open_game(played(1, [0]))
   expect tab.count(css(".cross")) == 3 and tab.count(css(".cross svg")) == 1
-}
-
-test "a burst of three or four clicks only answers, and a later click goes on" {
-  game = seeking(11, 18)
-  tab = open_game(game)
-  jamal = css("#place-{place_of(game, 17)}")
-  for _ in 0..each(3, 4) { tab.click(jamal) }
-  wait(2s)
-  expect headline(tab) == "Yes, that’s Jamal’s" and tally(tab) == ["18", "15", "0 of 3"]
-  tab.click(jamal)
-  wait(2s)
-  expect headline(tab) == "Zoe is born"
-}
-
-test "a burst only answers, however long it lasts and whichever patch it's on" {
-  set_time_limit(120s)
-  game = seeking(1, 4)
-  tab = open_game(game)
-  (number, found, mistakes) = each((3, "1", "0 of 3"), (0, "0", "1 of 3"))
-  patch = css("#place-{place_of(game, number)}")
-  tab.click(patch)
-  gap = each(0ms, 150ms, 450ms)
-  for _ in 0..each(1, 2, 12) {
-    wait(gap)
-    tab.click(patch)
-  }
-
-  wait(2s)
-  expect tally(tab) == ["4", found, mistakes]
 }
 
 test "the score to beat is the best friend's, even if that's nothing" {

@@ -1,8 +1,10 @@
-import test_tabs { BrowserTab, css, wait }
+import test_tabs { BrowserTab, css, open_tab, wait }
 import ./games { Game }
-import ./helpers { ann, flawless, fooled_by_heirlooms, gone_on, place_of, played, silas_is_born }
+import ./helpers {
+  ann, flawless, fooled_by_heirlooms, game_of, gone_on, place_of, played, seeking, silas_is_born,
+}
 import ./music_box { Speaker }
-import ./player { Silence, headline, link_of, open_game, tally }
+import ./player { Silence, finish, headline, link_of, next_birth, open_game, tally, touch }
 
 with test_tabs, Speaker = Silence {}
 
@@ -16,6 +18,74 @@ fn click_on_spot(tab: BrowserTab, target: Str, count: Int, gap: Duration) {
   }
 
   wait(2s)
+}
+
+test "touching the newest patch again goes on, but a double click doesn't" {
+  tab = open_tab("/")
+  newest = next_birth(tab)
+  tab.double_click(css(".spot[aria-label=\"{newest}\"]"))
+  wait(2s)
+  expect tally(tab) == ["4", "1", "0 of 3"]
+  touch(tab, newest)
+  wait(2s)
+  expect tally(tab) == ["5", "1", "0 of 3"]
+}
+
+test "impatient clicks add one patch, and don't count as a guess" {
+  tab = open_tab("/")
+  tab.double_click("Welcome the next baby")
+  wait(600ms)
+  tab.fire_event(css("#place-3"), "click")
+  wait(3s)
+  expect tally(tab) == ["4", "0", "0 of 3"]
+}
+
+test "a burst of three or four clicks only answers, and a later click goes on" {
+  game = seeking(11, 18)
+  tab = open_game(game)
+  jamal = css("#place-{place_of(game, 17)}")
+  for _ in 0..each(3, 4) { tab.click(jamal) }
+  wait(2s)
+  expect headline(tab) == "Yes, that’s Jamal’s" and tally(tab) == ["18", "15", "0 of 3"]
+  tab.click(jamal)
+  wait(2s)
+  expect headline(tab) == "Zoe is born"
+}
+
+test "a burst only answers, however long it lasts and whichever patch it's on" {
+  set_time_limit(120s)
+  game = seeking(1, 4)
+  tab = open_game(game)
+  (number, found, mistakes) = each((3, "1", "0 of 3"), (0, "0", "1 of 3"))
+  patch = css("#place-{place_of(game, number)}")
+  tab.click(patch)
+  gap = each(0ms, 150ms, 450ms)
+  for _ in 0..each(1, 2, 12) {
+    wait(gap)
+    tab.click(patch)
+  }
+
+  wait(2s)
+  expect tally(tab) == ["4", found, mistakes]
+}
+
+test "a double click that begins a quilt doesn't skip its heirlooms" {
+  set_time_limit(120s)
+  tab = open_tab("/")
+  _ = finish(tab, [0, 1, 2])
+  tab.double_click("Begin a new quilt")
+  wait(2s)
+  expect tally(tab) == ["3", "0", "0 of 3"]
+}
+
+test "a double click doesn't answer the question that it opens" {
+  set_time_limit(120s)
+  (width, height) = each((1280, 800), (390, 780), (320, 480))
+  tab = open_game(game_of(ann))
+  tab.resize(width, height)
+  tab.double_click("Give it away")
+  wait(1s)
+  expect headline(tab) == "The Fairweather Family Quilt"
 }
 
 test "five clicks on Not now spend no guess on the patch behind it" {
@@ -32,6 +102,17 @@ test "nine clicks that begin by going on make no guess in the next round" {
   tab = open_game(game)
   click_on_spot(tab, css("#place-{place_of(game, 4)}"), 9, 200ms)
   expect headline(tab) == "Silas is born" and tally(tab) == ["6", "2", "0 of 3"]
+}
+
+test "holding Enter down doesn't skip the answer" {
+  tab = open_tab("/")
+  tab.focus(next_birth(tab))
+  tab.key_down("enter")
+  wait(1s)
+  tab.key_repeat("enter")
+  tab.key_up("enter")
+  wait(2s)
+  expect tally(tab) == ["4", "1", "0 of 3"]
 }
 
 test "Enter pressed twice doesn't skip the answer, and a later Enter goes on" {

@@ -1,5 +1,5 @@
 import test_tabs { css, open_tab, wait }
-import ./helpers { fooled_by_twins }
+import ./helpers { fooled_by_heirlooms, fooled_by_twins }
 import ./music_box { Speaker }
 import ./player { Silence, finish, next_birth, open_game, patches, sample_game, touch }
 
@@ -69,4 +69,11 @@ test "each row has its own patch's picture and lifeline" {
       expect tab.count(css("{row} .stitch-{stitch.name}:nth-child({round + 1})")) == 1
     }
   }
+}
+
+test "a long game's lifelines show on a phone" {
+  set_time_limit(120s)
+  tab = open_game(fooled_by_heirlooms(1, 64))
+  tab.resize(375, 740)
+  expect tab.bounding_box(css("tbody tr:first-child .stitch:first-child")).width > 1.0
 }
