@@ -2,9 +2,15 @@
 import json
 import test_tabs { BrowserTab, css, open_tab, role, wait }
 import ./games { Game }
-import ./helpers { alder, ann, bellamy, bo, contents, dee, finished_record, gone_on, joined, played, restored, seeking, silas_is_born }
+import ./helpers {
+  alder, ann, bellamy, bo, contents, dee, finished_record, game_of, gone_on, joined, played,
+  restored, seeking, silas_is_born,
+}
 import ./music_box { Speaker }
-import ./player { Silence, chest_sizes, finish, give_away, go_on, guess, headline, link_of, next_birth, open_game, patches, play, saved_chest, saved_game, saves, take_out, tally, touch, two_tabs }
+import ./player {
+  Silence, chest_sizes, finish, give_away, go_on, guess, headline, link_of, next_birth, open_game,
+  patches, play, saved_chest, saved_game, saves, take_out, tally, touch, two_tabs,
+}
 import ./records { Record, record_of }
 
 with test_tabs, Speaker = Silence {}
@@ -66,6 +72,24 @@ test "a challenge that's taken when storage is full is saved at the first move w
   _ = next_birth(tab)
   tab.reload()
   expect tally(tab) == ["4", "0", "7", "0 of 3"] and chest_sizes(tab) == ["6 patches"]
+}
+
+test "a quilt that's held back says so, until a move finds room for the last one in the chest" {
+  held_back = "This quilt couldn’t be saved yet. The last one had no room in the chest."
+  tab = open_game(played(11, ann.touches.map(touched => Int(touched))))
+  tab.set_storage_full(true)
+  go_on(tab)
+  tab.click("Begin a new quilt")
+  expect tab.texts(css(".unsaved")) == [held_back]
+  tab.set_storage_full(false)
+  wait(2s)
+  expect tab.texts(css(".unsaved")) == [held_back]
+
+  _ = next_birth(tab)
+  expect tab.count(css(".unsaved")) == 0 and saved_chest(tab).quilts == [record_of(game_of(ann))]
+  shown = patches(tab)
+  tab.reload()
+  expect shown.size == 4 and patches(tab) == shown
 }
 
 test "giving away a keepsake whose game is still the saved one saves the game that followed it" {
@@ -176,6 +200,18 @@ test "a friend who joins in another tab is kept along with an unsaved guess" {
   go_on(first)
   first.reload()
   expect headline(first) == "Winnie is born" and tally(first) == ["7", "2", "5", "1 of 3"]
+}
+
+test "a friend who couldn't be saved goes with the quilt that another tab unpicks" {
+  (first, second) = two_tabs(joined(seeking(11, 6), [ann]))
+  first.set_storage_full(true)
+  first.visit(link_of(bo))
+  expect tally(first) == ["6", "2", "7", "0 of 3"]
+  first.set_storage_full(false)
+  second.click("Start over")
+  second.click("Unpick it")
+  expect headline(first) == "Three to remember" and patches(first) == patches(second)
+  expect tally(first) == ["3", "0", "0 of 3"] and chest_sizes(first) == []
 }
 
 test "a quilt whose third mistake wasn't saved goes into the chest as it gives way" {

@@ -4,9 +4,16 @@ import random
 import test_tabs { BrowserTab, css, open_tab, role, wait }
 import ./friends { Friend }
 import ./games { Game }
-import ./helpers { alder, ann, bellamy, chest_text, contents, cy, dee, finished_record, fooled_by_heirlooms, keepsakes, nearly_done, played, seeds_of, silas_is_born }
+import ./helpers {
+  alder, ann, bellamy, chest_text, contents, cy, dee, finished_record, fooled_by_heirlooms,
+  keepsakes, nearly_done, played, seeds_of, silas_is_born,
+}
 import ./music_box { Speaker }
-import ./player { Silence, another_tab, ask, chest_pages, chest_sizes, finish, give_away, go_on, headline, link_of, open_game, patches, play, saved_chest, say_yes, scoreboard, see_keepsake_and_reload, take_out, tally, two_tabs }
+import ./player {
+  Silence, another_tab, ask, chest_pages, chest_sizes, finish, give_away, go_on, headline, link_of,
+  open_game, patches, play, saved_chest, say_yes, scoreboard, see_keepsake_and_reload, take_out,
+  tally, two_tabs,
+}
 import ./records { Record, record_of }
 
 with test_tabs, Speaker = Silence {}

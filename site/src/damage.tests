@@ -1,9 +1,15 @@
 // What becomes of a chest whose saved text is damaged.
 import json
 import test_tabs { BrowserTab, css, open_tab, role, wait }
-import ./helpers { alder, bellamy, chest_text, finished_record, keepsakes, nearly_done, played, seeds_of, silas_is_born }
+import ./helpers {
+  alder, bellamy, chest_text, finished_record, keepsakes, nearly_done, played, seeds_of,
+  silas_is_born,
+}
 import ./music_box { Speaker }
-import ./player { Silence, chest_pages, chest_sizes, finish, give_away, open_game, saved_chest, see_keepsake_and_reload, take_out }
+import ./player {
+  Silence, chest_pages, chest_sizes, finish, give_away, open_game, saved_chest,
+  see_keepsake_and_reload, take_out,
+}
 
 with test_tabs, Speaker = Silence {}
 

@@ -1,7 +1,9 @@
 import test_tabs { BrowserTab, css, open_tab }
 import ./helpers { chest_text, keepsakes, nearly_done }
 import ./music_box { Speaker }
-import ./player { Silence, chest_sizes, finish, next_birth, open_game, see_keepsake_and_reload, tally, touch }
+import ./player {
+  Silence, chest_sizes, finish, next_birth, open_game, see_keepsake_and_reload, tally, touch,
+}
 
 with test_tabs, Speaker = Silence {}
 

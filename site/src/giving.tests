@@ -2,9 +2,14 @@
 import json
 import test_tabs { BrowserTab, css, wait }
 import ./chests { Chest, gift_of }
-import ./helpers { ann, bo, dee, finished_record, fooled_by_heirlooms, game_of, joined, played, silas_is_born }
+import ./helpers {
+  ann, bo, dee, finished_record, fooled_by_heirlooms, game_of, joined, played, silas_is_born,
+}
 import ./music_box { Speaker }
-import ./player { Silence, another_tab, ask, chest_pages, chest_sizes, finish, give_away, headline, link_of, open_game, saved_chest, saved_game, saves, say_yes, scoreboard, take_out, tally }
+import ./player {
+  Silence, another_tab, ask, chest_pages, chest_sizes, finish, give_away, headline, link_of,
+  open_game, saved_chest, saved_game, saves, say_yes, scoreboard, take_out, tally,
+}
 import ./records { Record, record_of }
 
 with test_tabs, Speaker = Silence {}
@@ -229,6 +234,13 @@ test "a link neither brings back a quilt that was given away, nor lets it be pla
   tab.visit(link_of(bo))
   tab.visit(link_of(bo).replace("quilt=11", each("quilt=12", "quilt=abc")))
   expect tab.count(css("dialog[open]")) == 1 and not tab.is_visible(fairweather_is_gone)
+}
+
+test "a link that opens the page doesn't join an old save of a game that was given away" {
+  tab = open_game(game_of(ann))
+  tab.store(:local, "chest", after_giving(record_of(game_of(ann))))
+  opened = another_tab(11, link_of(bo))
+  expect opened.is_visible(fairweather_is_gone) and saved_game(opened).friends == []
 }
 
 test "an invitation doesn't restart a quilt that another tab has since finished and given away" {

@@ -1,9 +1,15 @@
 import random
 import test_tabs { css, open_tab, wait }
 import ./friends { Friend }
-import ./helpers { ann, bo, chest_text, cy, dee, finished_record, game_of, joined, played, restored, seeking, silas_is_born }
+import ./helpers {
+  ann, bo, chest_text, cy, dee, finished_record, game_of, joined, played, restored, seeking,
+  silas_is_born,
+}
 import ./music_box { Speaker }
-import ./player { Silence, another_tab, chest_sizes, give_away, headline, link_of, open_game, patches, saved_chest, saved_game, saves, scoreboard, take_out, tally }
+import ./player {
+  Silence, another_tab, chest_sizes, give_away, headline, link_of, open_game, patches, saved_chest,
+  saved_game, saves, scoreboard, take_out, tally,
+}
 import ./records { Record, record_of }
 
 with test_tabs, Speaker = Silence {}

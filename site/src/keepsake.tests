@@ -88,6 +88,22 @@ test "a mix-up shows the newcomer's favorite, if it has one" {
   expect open_game(fooled_by_heirlooms(12, 6)).count(css(".favorite")) == 0
 }
 
+test "the summary says what the quilt is big enough for, at both ends of each size" {
+  (sizes, fit) = each(
+    ([6, 8], "for a doll’s bed"),
+    ([9, 12], "for a cradle"),
+    ([13, 16], "to warm a lap"),
+    ([17, 20], "for a child’s bed"),
+    ([21, 25], "for a double bed"),
+    ([26, 35], "for a family picnic"),
+    ([36, 50], "to hang in a museum"),
+  )
+  for size in sizes {
+    tab = open_game(fooled_by_heirlooms(size, size))
+    expect tab.has_text(css(".summary"), "With {size} patches, it’s big enough {fit}.")
+  }
+}
+
 test "the keepsake fits a narrow phone" {
   set_time_limit(120s)
   tab = open_tab("/")

@@ -5,7 +5,9 @@ import ./friends { Friend }
 import ./games { Game }
 import ./helpers { ann, bo, dee, eve, game_of, gone_on, joined, played, silas_is_born }
 import ./music_box { Speaker }
-import ./player { Silence, chest_sizes, finish, headline, link_of, next_birth, open_game, saves, scoreboard, tally }
+import ./player {
+  Silence, chest_sizes, finish, headline, link_of, next_birth, open_game, saves, scoreboard, tally,
+}
 import ./records { record_of }
 
 with test_tabs, Speaker = Silence {}
@@ -109,6 +111,29 @@ test "a second link takes the place of an invitation" {
   expect tab.count(css("dialog[open]")) == 1
   tab.click("Take the challenge")
   expect tally(tab) == ["3", "0", "7", "0 of 3"]
+}
+
+test "a damaged link takes the place of an invitation, and leaves the game alone" {
+  tab = open_game(silas_is_born())
+  tab.visit(link_of(dee, -5))
+  expect invitation(tab)
+    == ["Dee found 0 newcomers in the Lindgren quilt. Can you find more?", marlowe_warning]
+  tab.visit("/#quilt=abc")
+  expect tab.texts(css("dialog[open] h2")) == ["This link is damaged"]
+  tab.click("Close")
+  expect tab.count(css("dialog[open]")) == 0
+  expect headline(tab) == "Silas is born" and tally(tab) == ["6", "2", "0 of 3"]
+}
+
+test "a challenge that has been unpicked can be taken again" {
+  tab = open_game(joined(gone_on(played(11, [3, 0])), [ann]))
+  tab.click("Start over")
+  tab.click("Unpick it")
+  tab.visit(link_of(ann))
+  expect invitation(tab) == ["Ann found 5 newcomers in the Fairweather quilt. Can you find more?"]
+  tab.click("Take the challenge")
+  expect headline(tab) == "Three to remember" and tally(tab) == ["3", "0", "5", "0 of 3"]
+  expect chest_sizes(tab) == []
 }
 
 test "an invitation doesn't unpick a quilt that another tab has begun, until it has said so" {

@@ -1,6 +1,6 @@
 import test_tabs { css, open_tab, wait }
 import ./friends { Friend }
-import ./helpers { ann, bo, dee, flawless, joined, played }
+import ./helpers { ann, bo, dee, flawless, joined, played, seeking }
 import ./music_box { Speaker }
 import ./player { Silence, headline, next_birth, open_game, patches, tally, touch }
 
@@ -56,6 +56,26 @@ test "a round can be played with the arrow keys and Enter" {
   tab.press("enter")
   wait(2s)
   expect tally(tab) == ["5", "1", "0 of 3"]
+}
+
+test "an arrow key stays put at the quilt's edge, and beside a plain square" {
+  set_time_limit(120s)
+  tab = open_game(seeking(11, 5))
+  wait(1s)
+  tops = tab.bounding_boxes(css(".spot")).map(spot => spot.y)
+  expect tops == [tops[0], tops[0], tops[0], tops[3], tops[3]] and tops[0] < tops[3]
+  tab.focus(css("#place-0"))
+  for (key, place) in [
+    ("right", 1), ("right", 2), ("down", 2), ("left", 1), ("down", 4), ("right", 4), ("up", 1),
+  ] {
+    tab.press(key)
+    expect tab.is_focused(css("#place-{place}"))
+  }
+}
+
+test "when the names run out, babies are named after their elders" {
+  (size, name) = each((42, "Lucia"), (43, "Clara II"), (85, "Clara 3"))
+  expect headline(open_game(seeking(11, size))) == "{name} is born"
 }
 
 test "the hint is that of the newcomer's generation, at both ends of each" {

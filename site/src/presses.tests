@@ -104,6 +104,17 @@ test "nine clicks that begin by going on make no guess in the next round" {
   expect headline(tab) == "Silas is born" and tally(tab) == ["6", "2", "0 of 3"]
 }
 
+test "a script's click that brings no press isn't part of the burst before it" {
+  game = silas_is_born()
+  tab = open_game(game)
+  newest = css("#place-{place_of(game, 5)}")
+  for _ in 0..2 { tab.click(newest) }
+  expect headline(tab) == "Yes, that’s Silas’s"
+  tab.fire_event(newest, "click")
+  wait(2s)
+  expect headline(tab) == "Nell is born"
+}
+
 test "holding Enter down doesn't skip the answer" {
   tab = open_tab("/")
   tab.focus(next_birth(tab))
