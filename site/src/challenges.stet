@@ -1,7 +1,7 @@
 // A finished game as it's sent to a friend, in the part of a link that follows the #.
 import ./chests { Chest, Gift }
 import ./friends { Friend, name_from }
-import ./games { Game, mistakes_allowed, wrong_guesses }
+import ./games { Game, wrong_guesses }
 import ./records { Record, is_ended, is_record_of, record_of }
 
 pub data Challenge { seed: Int, friend: Friend }
@@ -64,7 +64,7 @@ pub fn Challenge.would_unpick(self, game: Game, chest: Chest) -> Bool {
   @destination(game, chest) == :new_quilt
     and (game.phase != :opening or not game.friends.is_empty())
     and game.phase != :finished
-    and game.mistakes() < mistakes_allowed
+    and not game.is_out_of_chances()
 }
 
 pub type Reading = no_link | damaged | challenge(Challenge)

@@ -2,7 +2,7 @@
 // again, which would be slow for a long one.
 import json { Json }
 import unicode
-import ./records { Record, is_ended }
+import ./rounds { are_all_rounds, is_played_out }
 
 pub const longest_name = 20
 
@@ -21,13 +21,9 @@ pub fn name_from(typed: Str) -> Text? {
 
 // It's a named player's finished game.
 pub fn Friend.is_sound(self) -> Bool {
-  claim result
-    == (name_from(@name) == @name
-      and is_ended(Record { seed: 0, touches: @touches, has_gone_on: true }))
+  claim result == (name_from(@name) == @name and are_all_rounds(@touches))
 
-  // Whether a game is finished doesn't depend on its seed.
-  name_from(@name) == @name
-    and Record { seed: 0, touches: @touches, has_gone_on: true }.is_keepsake()
+  name_from(@name) == @name and is_played_out(@touches)
 }
 
 // Adds a friend at the end, unless they've joined already or their game isn't sound.

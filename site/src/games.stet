@@ -2,9 +2,7 @@
 import ./friends { Friend, admit }
 import ./newcomers { has_run_out }
 import ./quilts { Quilt }
-
-pub const heirlooms = 3
-pub const mistakes_allowed = 3
+import ./rounds { heirlooms, mistakes_allowed }
 
 pub type Phase = opening | seeking | answered | finished
 
@@ -64,6 +62,13 @@ pub fn Game.mistakes(self) -> Int {
   @guesses.count(guess => guess.is_wrong())
 }
 
+// It has had its third mistake, so it's a keepsake or is about to be.
+pub fn Game.is_out_of_chances(self) -> Bool {
+  claim result == (wrong_guesses(@guesses) == 3)
+
+  @mistakes() == mistakes_allowed
+}
+
 pub fn Game.found(self) -> Int {
   claim result == @guesses.count(guess => guess.touched == guess.newest)
 
@@ -112,7 +117,7 @@ pub fn Game.go_on(edit self) {
   }
 
   if @phase == :seeking or @phase == :finished { return }
-  has_grown = @mistakes() < mistakes_allowed and @quilt.grow()
+  has_grown = not @is_out_of_chances() and @quilt.grow()
   @phase = if has_grown { :seeking } else { :finished }
 }
 

@@ -1,5 +1,6 @@
 // What the keepsake remembers about each patch.
-import ./games { Guess, are_rounds, heirlooms }
+import ./games { Guess, are_rounds }
+import ./rounds { heirlooms }
 
 // The first round in which a patch is an old one. Rounds are counted from 0.
 fn first_old_round(number: Size) -> Int { max(0, number + 1 - heirlooms) }

@@ -1,7 +1,8 @@
 // The screen on which the game is played.
 import icons { Icon }
 import ./board { Board }
-import ./games { Game, mistakes_allowed }
+import ./games { Game }
+import ./rounds { mistakes_allowed }
 import ./scores { to_beat }
 import ./story { Story }
 

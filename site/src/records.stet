@@ -2,8 +2,8 @@
 // game keeps every rule.
 import json { Json }
 import ./friends { Friend }
-import ./games { Game, heirlooms, mistakes_allowed, wrong_guesses }
-import ./repertoire { most_patches }
+import ./games { Game, wrong_guesses }
+import ./rounds { are_all_rounds, could_play, is_played_out, misses }
 
 // `has_gone_on` says that the player has left the answer to the last of their `touches`.
 pub data Record {
@@ -41,25 +41,9 @@ pub spec fn is_record_of(record: Record, game: Game) -> Bool {
     and every round, guess in game.guesses { guess.touched == record.touches[round] }
 }
 
-// How many of the first rounds' guesses weren't the newest patch.
-spec fn misses(record: Record, rounds: Int) -> Int {
-  range_list(0, rounds).count(round => record.touches[round] != 3 + round)
-}
-
-// A game could have had these first rounds. In each there was a chance left and a patch to add, and
-// the guess was on the quilt.
-spec fn could_play(record: Record, rounds: Int) -> Bool {
-  every round in 0..rounds {
-    misses(record, round) < 3 and 3 + round < 1944 and record.touches[round] <= 3 + round
-  }
-}
-
 // The record is of a game that was played to its end.
 pub spec fn is_ended(record: Record) -> Bool {
-  rounds = record.touches.size
-  could_play(record, rounds)
-    and record.has_gone_on
-    and (misses(record, rounds) == 3 or 3 + rounds == 1944)
+  record.has_gone_on and are_all_rounds(record.touches)
 }
 
 pub fn record_of(game: Game) -> Record {
@@ -69,7 +53,7 @@ pub fn record_of(game: Game) -> Record {
   // With the claim on `keepsake`, this says that a finished game can always be taken out again.
   claim if game.phase == :finished { is_ended(result) } by {
     prove every rounds in 0..=game.guesses.size {
-      wrong_guesses(game.guesses[..rounds]) == misses(result, rounds)
+      wrong_guesses(game.guesses[..rounds]) == misses(result.touches, rounds)
     }
   }
 
@@ -83,7 +67,7 @@ pub fn record_of(game: Game) -> Record {
 
 // Returns none if no game could have gone this way.
 pub fn Record.replay(self) -> Game? {
-  claim (result is not none) == could_play(self, @touches.size)
+  claim (result is not none) == could_play(@touches, @touches.size)
 
   // A reload takes back no guess, and adds none.
   claim if result is some(game) { is_record_of(self, game) }
@@ -97,8 +81,8 @@ pub fn Record.replay(self) -> Game? {
 
   var game = Game(@seed)
   for round, number in @touches {
-    invariant game.guesses.size == round and could_play(self, round)
-    invariant wrong_guesses(game.guesses) == misses(self, round)
+    invariant game.guesses.size == round and could_play(@touches, round)
+    invariant wrong_guesses(game.guesses) == misses(@touches, round)
 
     game.go_on()
     if game.phase != :seeking { return none }
@@ -119,18 +103,8 @@ pub fn Record.keepsake(self) -> Game? {
   if game.phase == :finished { game } else { none }
 }
 
-// This doesn't play the game again, so it's quick enough to ask of every record in the chest.
 pub fn Record.is_keepsake(self) -> Bool {
   claim result == is_ended(self)
 
-  var mistakes = 0
-  for round, touched in @touches {
-    invariant could_play(self, round) and mistakes == misses(self, round)
-
-    newest = heirlooms + round
-    if mistakes >= mistakes_allowed or newest >= most_patches or touched > newest { return false }
-    if touched != newest { mistakes += 1 }
-  }
-
-  @has_gone_on and (mistakes == mistakes_allowed or heirlooms + @touches.size == most_patches)
+  @has_gone_on and is_played_out(@touches)
 }

@@ -1,7 +1,8 @@
 // How the player's game compares with their friends'.
 import ./friends { Friend }
-import ./games { Game, heirlooms }
+import ./games { Game }
 import ./records { Record, is_record_of }
+import ./rounds { is_find }
 
 pub spec fn newcomers_in(touches: [Size]) -> Int {
   range_list(0, touches.size).count(round => touches[round] == 3 + round)
@@ -14,7 +15,7 @@ pub fn found_by(touches: [Size]) -> Int {
   for round, touched in touches {
     invariant found == range_list(0, round).count(earlier => touches[earlier] == 3 + earlier)
 
-    if touched == heirlooms + round { found += 1 }
+    if is_find(round, touched) { found += 1 }
   }
 
   found
@@ -55,7 +56,7 @@ pub fn reports(game: Game) -> List<Report> {
 
 fn outcome_of(friend: Friend, round: Size) -> Outcome {
   touched = friend.touches.get(round) else return :had_finished
-  if touched == heirlooms + round { :found } else { :mistook(touched) }
+  if is_find(round, touched) { :found } else { :mistook(touched) }
 }
 
 // One row of the scoreboard. Player 0 is the one at this browser, and the rest are the friends as
@@ -135,5 +136,5 @@ spec fn is_true_to(row: Standing, touches: [Size]) -> Bool {
 }
 
 fn stitches_of(touches: [Size]) -> List<Bool> {
-  List.filled_by(touches.size, round => touches[round] == heirlooms + round)
+  List.filled_by(touches.size, round => is_find(round, touches[round]))
 }

@@ -7,7 +7,7 @@ import ./records { Record, record_of }
 import ./challenges { Challenge }
 import ./chests { gift_of }
 import ./families { Family }
-import ./games { Game, mistakes_allowed }
+import ./games { Game }
 import ./saves { may_save_over, settle }
 
 const gathering_time = 450ms
@@ -35,7 +35,7 @@ pub var game = @last_seen?.replay() else new_game()
 pub live family = Family(@game.quilt.seed)
 
 // After its third mistake a quilt is on its way to the chest, and can't be thrown away.
-pub live can_unpick = @game.phase is :seeking | :answered and @game.mistakes() < mistakes_allowed
+pub live can_unpick = @game.phase is :seeking | :answered and not @game.is_out_of_chances()
 
 // An earlier keepsake, which is shown in place of the game until it's put away.
 var as_taken_out: Game? = none
@@ -136,7 +136,7 @@ pub fn at_stake(challenge: Challenge) -> Int? {
 pub fn accept(challenge: Challenge, warned_of: Int?) -> Bool {
   if receive(challenge) { return true }
   if at_stake(challenge) is some(seed) and warned_of != seed { return false }
-  if @game.mistakes() == mistakes_allowed {
+  if @game.is_out_of_chances() {
     leave_point()
     @game.go_on()
   }

@@ -1,8 +1,9 @@
 // The label beside the quilt, which says what has happened and what to do next.
-import ./games { Game, heirlooms, mistakes_allowed }
+import ./games { Game }
 import ./newcomers { generation_of }
 import ./portraits { MixUp, Portrait }
 import ./presses
+import ./rounds { heirlooms }
 import ./scores { reports }
 import ./session
 import ./wording
@@ -61,7 +62,7 @@ fn headline(game: Game) -> Text {
 }
 
 fn next_step(game: Game) -> Str {
-  if game.mistakes() == mistakes_allowed { "See the keepsake" } else { "Welcome the next baby" }
+  if game.is_out_of_chances() { "See the keepsake" } else { "Welcome the next baby" }
 }
 
 view Welcome() {
