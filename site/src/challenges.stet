@@ -1,8 +1,8 @@
 // A finished game as it's sent to a friend, in the part of a link that follows the #.
-import ./chests { Chest, Gift }
+import ./chests { Chest }
 import ./friends { Friend, name_from }
 import ./games { Game, wrong_guesses }
-import ./records { Record, is_ended, is_record_of, record_of }
+import ./records { GameId, Record, is_ended, is_record_of, record_of }
 
 pub data Challenge { seed: Int, friend: Friend }
 
@@ -43,10 +43,11 @@ pub fn Challenge.is_own(self, name: Str, game: Game, chest: Chest) -> Bool {
         or (any kept in chest.quilts { kept.seed == sent.seed and kept.touches == sent.touches })
         or any gift in chest.gifts { gift.seed == sent.seed and gift.touches == sent.touches }))
 
-  self == challenge_from(game, name)
-    or (@friend.name == name
-      and (chest.quilts.any(kept => kept.seed == @seed and kept.touches == @friend.touches)
-        or chest.gifts.has(Gift { seed: @seed, touches: @friend.touches })))
+  id = GameId { seed: @seed, touches: @friend.touches }
+  @friend.name == name
+    and (record_of(game).id() == id
+      or chest.quilts.any(kept => kept.id() == id)
+      or chest.gifts.has(id))
 }
 
 // Taking the challenge would throw away a quilt that the player has begun.

@@ -2,24 +2,14 @@
 import json { Json }
 import ./friends { admit }
 import ./games { Game }
-import ./records { Record, is_ended, record_of }
+import ./records { GameId, Record, is_ended, record_of }
 
 const page_size = 12
 
 // The latest quilt is first. This is read from storage, so a record may not be of a finished game.
-pub data Chest { quilts: List<Record> = [], gifts: List<Gift> = [] }
+// The `gifts` were given away. Another tab or an old save may still have one, so it's remembered.
+pub data Chest { quilts: List<Record> = [], gifts: List<GameId> = [] }
 pub Chest is Json
-
-// A keepsake that was given away. Another tab or an old save may still have its game, so the chest
-// remembers just enough to know it again.
-pub data Gift { seed: Int, touches: List<Size> }
-pub Gift is Json
-
-pub fn gift_of(quilt: Record) -> Gift {
-  claim result.seed == quilt.seed and result.touches == quilt.touches
-
-  Gift { seed: quilt.seed, touches: quilt.touches }
-}
 
 // A chest's two lists, whose items haven't been read yet. Damage to one doesn't cost the other.
 data Bundle is Json { quilts: List<json.RawJson> = [] }
@@ -31,7 +21,7 @@ pub fn salvage(text: Str) -> Chest? {
   gift_bundle = json.try_decode<GiftBundle>(text) else GiftBundle {}
   Chest {
     quilts: bundle.quilts.filter_map(quilt => json.try_decode<Record>(quilt.text())),
-    gifts: gift_bundle.gifts.filter_map(gift => json.try_decode<Gift>(gift.text())),
+    gifts: gift_bundle.gifts.filter_map(gift => json.try_decode<GameId>(gift.text())),
   }
 }
 
@@ -92,15 +82,15 @@ pub fn Chest.catch_up(self, take keepsake: Game) -> Game {
 
 // Where this game is kept, whoever has joined it.
 fn Chest.place_of(self, quilt: Record) -> Size? {
-  @quilts.find_last_where(kept => kept.is_same_game(quilt))
+  @quilts.find_last_where(kept => kept.is_same_point(quilt))
 }
 
 // A quilt that's in the chest already keeps its place, and gains any friends that it lacked.
 pub fn Chest.keep(edit self, quilt: Record) {
   // A quilt that was given away doesn't come back, and isn't forgotten.
-  spec is_gift = old @gifts.has(gift_of(quilt))
+  spec is_gift = old @gifts.has(quilt.id())
   claim @gifts == old @gifts
-  claim every game: Gift {
+  claim every game: GameId {
     if is_gone(old self, game) { is_gone(self, game) }
   }
 
@@ -114,9 +104,9 @@ pub fn Chest.keep(edit self, quilt: Record) {
   spec before = old @quilts
   claim if is_gift {
     @quilts == before
-  } else if before.any(kept => kept.is_same_game(quilt)) {
+  } else if before.any(kept => kept.is_same_point(quilt)) {
     @quilts.size == before.size and every i, kept in @quilts {
-      holds_all_of(kept, before[i]) and (kept == before[i] or kept.is_same_game(quilt))
+      holds_all_of(kept, before[i]) and (kept == before[i] or kept.is_same_point(quilt))
     }
   } else {
     @quilts == [quilt] + before
@@ -129,32 +119,32 @@ pub fn Chest.keep(edit self, quilt: Record) {
     }
   }
 
-  if @gifts.has(gift_of(quilt)) { return }
+  if @gifts.has(quilt.id()) { return }
 
   // Two tabs can finish the same game.
   place = @place_of(quilt) else return @quilts.insert(0, quilt)
   for friend in quilt.friends { admit(edit @quilts[place].friends, friend) }
 }
 
-pub fn Chest.give_away(edit self, gift: Gift) {
+pub fn Chest.give_away(edit self, gift: GameId) {
   // Just that game goes. The others keep their order and their friends.
   claim @quilts
     == (old @quilts).filter(kept => kept.seed != gift.seed or kept.touches != gift.touches)
 
   // It's remembered along with the earlier gifts, and no other game is taken for one.
-  claim every other: Gift {
+  claim every other: GameId {
     @gifts.has(other) == (other == gift or old @gifts.has(other))
   }
 
   claim is_gone(self, gift)
 
-  @quilts.retain(kept => gift_of(kept) != gift)
+  @quilts.retain(kept => kept.id() != gift)
   if not @gifts.has(gift) { @gifts.push(gift) }
 }
 
 // The chest with another's keepsakes, friends and gifts too. Any new keepsakes come first.
 pub fn Chest.including(self, other: Chest) -> Chest {
-  claim every gift: Gift {
+  claim every gift: GameId {
     result.gifts.has(gift) == (@gifts.has(gift) or other.gifts.has(gift))
   }
 
@@ -163,7 +153,7 @@ pub fn Chest.including(self, other: Chest) -> Chest {
   claim every quilt in other.quilts { is_accounted_for(result, quilt) }
 
   // What either has given away stays gone.
-  claim every game: Gift {
+  claim every game: GameId {
     if is_gone(self, game) or other.gifts.has(game) { is_gone(result, game) }
   }
 
@@ -180,26 +170,26 @@ pub fn Chest.including(self, other: Chest) -> Chest {
 }
 
 // The chest as it would be after these gifts.
-fn Chest.without(self, gifts: [Gift]) -> Chest {
-  claim result.quilts == @quilts.filter(kept => not gifts.has(gift_of(kept)))
-  claim every gift: Gift {
+fn Chest.without(self, gifts: [GameId]) -> Chest {
+  claim result.quilts == @quilts.filter(kept => not gifts.has(kept.id()))
+  claim every gift: GameId {
     result.gifts.has(gift) == (@gifts.has(gift) or gifts.has(gift))
   }
 
   Chest {
-    quilts: @quilts.filter(kept => not gifts.has(gift_of(kept))),
+    quilts: @quilts.filter(kept => not gifts.has(kept.id())),
     gifts: @gifts + gifts.filter(gift => not @gifts.has(gift)),
   }
 }
 
 // The chest has given this game away, and has no copy of it, whoever has joined.
-spec fn is_gone(chest: Chest, game: Gift) -> Bool {
+spec fn is_gone(chest: Chest, game: GameId) -> Bool {
   chest.gifts.has(game)
     and every kept in chest.quilts { kept.seed != game.seed or kept.touches != game.touches }
 }
 
 spec fn is_accounted_for(chest: Chest, quilt: Record) -> Bool {
-  chest.gifts.has(gift_of(quilt)) or any kept in chest.quilts { holds_all_of(kept, quilt) }
+  chest.gifts.has(quilt.id()) or any kept in chest.quilts { holds_all_of(kept, quilt) }
 }
 
 spec fn holds_all_of(kept: Record, quilt: Record) -> Bool {

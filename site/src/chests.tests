@@ -36,17 +36,17 @@ test "only the game that's given away goes, and the others keep their order and 
   ]
   (place, left) = each((0, [1, 2]), (1, [0, 2]), (2, [0, 1]))
   var chest = Chest { quilts }
-  chest.give_away(gift_of(Record { ..quilts[place], friends: [] }))
+  chest.give_away(Record { ..quilts[place], friends: [] }.id())
   expect chest.quilts == left.map(i => quilts[i])
 }
 
 test "the chest won't take back a game that was given away, but takes another of the same quilt" {
   (given, other) = (finished_record(11, 6), finished_record(11, 7))
   var chest = Chest { quilts: if each(true, false) { [given] } else { [] } }
-  for _ in 0..2 { chest.give_away(gift_of(given)) }
+  for _ in 0..2 { chest.give_away(given.id()) }
   chest.tidy()
   for quilt in [given, Record { ..given, friends: [bo] }, other] { chest.keep(quilt) }
-  expect chest == Chest { quilts: [other], gifts: [Gift { seed: 11, touches: [0, 0, 0] }] }
+  expect chest == Chest { quilts: [other], gifts: [GameId { seed: 11, touches: [0, 0, 0] }] }
 }
 
 test "a chest that was saved before there were gifts opens with none" {
@@ -56,8 +56,8 @@ test "a chest that was saved before there were gifts opens with none" {
 
 test "damage costs no sound gift, and damaged gifts cost no keepsake" {
   quilt = finished_record(1, 6)
-  (gifts, sound) = each<(Text, List<Gift>)>(
-    (`[7,{"seed":2,"touches":[0,0,0]},{"seed":3}]`, [Gift { seed: 2, touches: [0, 0, 0] }]),
+  (gifts, sound) = each<(Text, List<GameId>)>(
+    (`[7,{"seed":2,"touches":[0,0,0]},{"seed":3}]`, [GameId { seed: 2, touches: [0, 0, 0] }]),
     ("7", []),
   )
   expect salvage("\{\"quilts\":[null,{json.encode(quilt)}],\"gifts\":{gifts}}")

@@ -1,7 +1,7 @@
 // Giving a keepsake away, as the player sees it.
 import json
 import test_tabs { BrowserTab, css, wait }
-import ./chests { Chest, gift_of }
+import ./chests { Chest }
 import ./helpers {
   ann, bo, dee, finished_record, fooled_by_heirlooms, game_of, joined, played, silas_is_born,
 }
@@ -179,7 +179,7 @@ test "the question warns of a scoreboard that another tab has just begun" {
 
 // The text of a chest that has these quilts, and has given one away.
 fn after_giving(given: Record, quilts: List<Record> = []) -> Text {
-  json.encode(Chest { quilts, gifts: [gift_of(given)] })
+  json.encode(Chest { quilts, gifts: [given.id()] })
 }
 
 test "a tab that slept through a gift doesn't bring it back, whatever it does next" {

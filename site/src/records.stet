@@ -15,8 +15,19 @@ pub data Record {
 
 pub Record is Json
 
-// The two are at the same point of the same game, whoever has joined them.
-pub fn Record.is_same_game(self, other: Record) -> Bool {
+// A game is known by its seed and its guesses, whoever has joined it and whether or not the player
+// has gone on.
+pub data GameId { seed: Int, touches: List<Size> }
+pub GameId is Json
+
+pub fn Record.id(self) -> GameId {
+  claim result.seed == @seed and result.touches == @touches
+
+  GameId { seed: @seed, touches: @touches }
+}
+
+// The two are the same game, and the player has gone on in both or in neither.
+pub fn Record.is_same_point(self, other: Record) -> Bool {
   claim result == (Record { ..self, friends: other.friends } == other)
 
   @seed == other.seed and @touches == other.touches and @has_gone_on == other.has_gone_on

@@ -1,13 +1,13 @@
 // Which game is saved, since all of the tabs share room for just one.
-import ./chests { Chest, gift_of }
+import ./chests { Chest }
 import ./records { Record, is_ended }
 
 // Whether `next` may take the place of the `saved` game. `stored` is the chest that's in storage,
 // and `chest` has this tab's keepsakes, friends and gifts too.
 pub fn may_save_over(saved: Record, next: Record, stored: Chest, chest: Chest) -> Bool {
   spec ending = Record { ..saved, has_gone_on: true }
-  spec is_stored = any kept in stored.quilts { kept.is_same_game(ending) }
-  spec is_given = chest.gifts.has(gift_of(saved))
+  spec is_stored = any kept in stored.quilts { kept.is_same_point(ending) }
+  spec is_given = chest.gifts.has(saved.id())
 
   // A finished quilt is never saved over until the chest has it or it's been given away.
   claim if result and is_ended(ending) { is_carried_on(saved, next) or is_stored or is_given }
@@ -24,7 +24,7 @@ pub fn may_save_over(saved: Record, next: Record, stored: Chest, chest: Chest) -
   if saved.leads_to(next) { return true }
   if chest.quilts.any(kept => saved.leads_to(kept) and not stored.quilts.has(kept)) { return false }
   keepsake = saved.ending() else return true
-  stored.quilts.any(kept => kept.is_same_game(keepsake)) or chest.gifts.has(gift_of(saved))
+  stored.quilts.any(kept => kept.is_same_point(keepsake)) or chest.gifts.has(saved.id())
 }
 
 // The game to carry on with, and what the chest should take from the one that gives way.
@@ -34,8 +34,8 @@ pub data Settlement { game: Record, keepsake: Record? }
 // some points, on the way to that, which the other may not know are over.
 pub fn settle(mine: Record, saved: Record, passed: [Record], chest: Chest) -> Settlement {
   // The saved game stands, unless this tab has been at that very point and has played on.
-  claim result.game.is_same_game(
-    if (any point in passed { point.is_same_game(saved) }) { mine } else { saved }
+  claim result.game.is_same_point(
+    if (any point in passed { point.is_same_point(saved) }) { mine } else { saved }
   )
 
   // Neither tab loses a finished quilt, or a friend who has a quilt to be in.
@@ -48,7 +48,7 @@ pub fn settle(mine: Record, saved: Record, passed: [Record], chest: Chest) -> Se
       or (saved.seed == result.game.seed and saved.friends.has(friend))
   }
 
-  is_ahead = passed.any(point => point.is_same_game(saved))
+  is_ahead = passed.any(point => point.is_same_point(saved))
   kept: read Record = if is_ahead { mine } else { saved }
   left: read Record = if is_ahead { saved } else { mine }
   ending = if left.leads_to(kept) { none } else { left.ending() }

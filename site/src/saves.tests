@@ -9,5 +9,5 @@ test "a finished quilt is saved over once the stored chest has all of it, or it'
   expect not may_save_over(saved, next, empty, kept)
     and not may_save_over(saved, next, kept, joined)
   expect may_save_over(saved, next, kept, kept) and may_save_over(saved, keepsake, empty, kept)
-  expect may_save_over(saved, next, empty, Chest { gifts: [gift_of(keepsake)] })
+  expect may_save_over(saved, next, empty, Chest { gifts: [keepsake.id()] })
 }

@@ -5,7 +5,6 @@ import ./music_box
 import ./preferences
 import ./records { Record, record_of }
 import ./challenges { Challenge }
-import ./chests { gift_of }
 import ./families { Family }
 import ./games { Game }
 import ./saves { may_save_over, settle }
@@ -155,7 +154,7 @@ pub fn put_away() { @as_taken_out = none }
 
 pub fn give_away(keepsake: Game) {
   read_all_again()
-  gift = gift_of(record_of(keepsake))
+  gift = record_of(keepsake).id()
   cedar.add(it => it.give_away(gift))
   put_away()
   if is_given_away(@game) {
@@ -166,9 +165,9 @@ pub fn give_away(keepsake: Game) {
   }
 }
 
-fn is_given_away(other: Game) -> Bool { cedar.chest.gifts.has(gift_of(record_of(other))) }
+fn is_given_away(other: Game) -> Bool { cedar.chest.gifts.has(record_of(other).id()) }
 
-fn is_current(other: Game) -> Bool { record_of(other).is_same_game(record_of(@game)) }
+fn is_current(other: Game) -> Bool { record_of(other).is_same_point(record_of(@game)) }
 
 fn keep_if_finished() {
   if @game.phase == :finished { keep_in_chest(record_of(@game)) }
@@ -212,7 +211,7 @@ fn follow_other_tabs() -> Bool {
   if settled.keepsake is some(record) { keep_in_chest(record) }
 
   // A friend who joins doesn't interrupt the resewing.
-  has_given_way = not settled.game.is_same_game(mine)
+  has_given_way = not settled.game.is_same_point(mine)
   if has_given_way {
     @passed = []
     switch_to(theirs)
