@@ -69,7 +69,19 @@ pub fn Chest.earliest(self, seed: Int) -> Record? {
     }
   }
 
-  @quilts[try @quilts.find_last_where(kept => kept.seed == seed and kept.is_keepsake())]
+  @quilts[try @quilts.find_last_where(kept => kept.is_keepsake_of(seed))]
+}
+
+// The last keepsake of this quilt that went into the chest.
+pub fn Chest.latest(self, seed: Int) -> Record? {
+  claim (result is none) == (every kept in @quilts { kept.seed != seed or not is_ended(kept) })
+  claim if result is some(record) {
+    record.seed == seed and is_ended(record) and any i, kept in @quilts {
+      kept == record and every newer in @quilts[..i] { newer.seed != seed or not is_ended(newer) }
+    }
+  }
+
+  @quilts[try @quilts.find_where(kept => kept.is_keepsake_of(seed))]
 }
 
 // A keepsake that was taken out, with any friends who have joined it in the chest since. They're in

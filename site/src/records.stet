@@ -119,3 +119,5 @@ pub fn Record.is_keepsake(self) -> Bool {
 
   @has_gone_on and is_played_out(@touches)
 }
+
+pub fn Record.is_keepsake_of(self, seed: Int) -> Bool { @seed == seed and @is_keepsake() }

@@ -51,23 +51,25 @@ pub fn settle(mine: Record, saved: Record, passed: [Record], chest: Chest) -> Se
   is_ahead = passed.any(point => point.is_same_point(saved))
   kept: read Record = if is_ahead { mine } else { saved }
   left: read Record = if is_ahead { saved } else { mine }
-  ending = if left.leads_to(kept) { none } else { left.ending() }
-  if kept.seed == left.seed {
-    // The saved friends come first, so that every tab has them in the same order.
-    friends = saved.friends + mine.friends.filter(friend => not saved.friends.has(friend))
-    return Settlement { game: Record { ..kept, friends }, keepsake: ending }
+
+  // The saved friends come first, so that every tab has them in the same order.
+  friends = if mine.seed == saved.seed {
+    saved.friends + mine.friends.filter(friend => not saved.friends.has(friend))
+  } else {
+    kept.friends
   }
 
-  if ending is not none or left.friends.is_empty() {
-    return Settlement { game: kept, keepsake: ending }
-  }
+  Settlement { game: Record { ..kept, friends }, keepsake: keepsake_from(left, kept, chest) }
+}
 
-  latest: read Record? =
-    chest.quilts.first_where(quilt => quilt.seed == left.seed and quilt.is_keepsake())
-  Settlement {
-    game: kept,
-    keepsake: latest.map(quilt => Record { ..quilt, friends: quilt.friends + left.friends }),
-  }
+// What the chest takes from the game that's `left`. That's its ending, if it has one of its own.
+// Otherwise it's the friends who can't join the game that's `kept`, in their quilt's latest
+// keepsake.
+fn keepsake_from(left: Record, kept: Record, chest: Chest) -> Record? {
+  if not left.leads_to(kept) and left.ending() is some(ending) { return ending }
+  if left.seed == kept.seed or left.friends.is_empty() { return none }
+  latest = try chest.latest(left.seed)
+  Record { ..latest, friends: latest.friends + left.friends }
 }
 
 spec fn keeps_ending(settlement: Settlement, game: Record) -> Bool {
