@@ -106,13 +106,10 @@ pub fn Chest.keep(edit self, quilt: Record) {
     if is_gone(old self, game) { is_gone(self, game) }
   }
 
-  // No other is turned away, and none is given up. Nor is a friend.
+  // No other is turned away, and nor are its friends.
   claim is_gift or any kept in @quilts { holds_all_of(kept, quilt) }
-  claim every earlier in old @quilts {
-    any kept in @quilts { holds_all_of(kept, earlier) }
-  }
 
-  // None is doubled or moved, and no other game is changed.
+  // No earlier quilt or friend is lost, none is doubled or moved, and no other game is changed.
   spec before = old @quilts
   claim if is_gift {
     @quilts == before

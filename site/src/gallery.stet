@@ -11,7 +11,7 @@ pub view Gallery(on.close) {
   var turned_to = 0
   live page_count = cedar.chest.page_count()
 
-  // The chest can lose pages while it's open, if the browser's storage is cleared.
+  // An open chest can lose pages, if another tab gives a keepsake away or storage is cleared.
   live page = max(0, min(@turned_to, @page_count - 1))
   live games = cedar.chest.page(@page)
 

@@ -15,7 +15,8 @@ test "colors are far apart by how they look, and not by how they're spelled" {
   expect shade_of("#24479a").is_far_from(shade_of("#7b2d84"))
 }
 
-// These work from the ticket's numbers and the colors library, and share nothing with shades.stet.
+// These matrices are from Machado, Oliveira and Fernandes (2009). The checks below use them and the
+// colors library, and share nothing with shades.stet.
 const protanope = [
   [0.152286, 1.052583, -0.204868],
   [0.114503, 0.786281, 0.099216],

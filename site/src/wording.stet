@@ -1,4 +1,4 @@
-// The sentences that the page makes up about patches.
+// The sentences that the page makes up about patches, keepsakes and friends' games.
 import ./designs { Design, Feature }
 import ./families { Family }
 import ./games { Game, Guess }
