@@ -1,13 +1,14 @@
 // The cedar chest that all of the tabs share.
 import storage
 import ./chests { Chest, salvage }
+import ./slots
 
-// A slot whose save has failed no longer hears other tabs, so `stored` reads and `writer` saves.
-// One malformed record makes `writer` set the text aside, while `stored` has the sound records.
-live stored =
+// One malformed record makes `writer` set the text aside, while `reader` has the sound records.
+live reader =
   storage.slot("chest", Chest {}, from_text: salvage, on.outside_change: forget_if_cleared())
 
 live writer = storage.slot("chest", Chest {})
+live stored = slots.shared(@reader, @writer)
 
 // A browser has no lock on its storage, so another tab may save without having seen this one's
 // save.
@@ -25,32 +26,25 @@ pub live as_stored = if @stored.is_unreadable { Chest {} } else { @stored.value 
 live is_saved = @additions == Chest {} or @chest == @as_stored
 
 pub fn add(make_change: pure fn(edit Chest)) {
-  read_again()
+  @stored.read_again()
   make_change(edit @additions)
   save()
 }
 
 // Reads what the other tabs have saved, and saves whatever that lacks of this one's.
 pub fn catch_up() {
-  read_again()
+  @stored.read_again()
   save()
 }
 
-fn read_again() {
-  @stored.read_again()
-  @writer.read_again()
-}
-
 fn save() {
-  // Only a save takes away the notice that one has failed.
-  if @is_saved and not @writer.has_failed { return }
+  if @is_saved and not @stored.has_failed { return }
   var tidied = copy @chest
   tidied.tidy()
-  @writer.set(tidied)
-  @stored.read_again()
+  @stored.save(tidied)
 }
 
 // What the player has cleared out of the browser isn't put back.
 fn forget_if_cleared() {
-  if Storage.get(:local, "chest") is none and not @writer.has_failed { @additions = Chest {} }
+  if Storage.get(:local, "chest") is none and not @stored.has_failed { @additions = Chest {} }
 }

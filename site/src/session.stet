@@ -8,6 +8,7 @@ import ./challenges { Challenge }
 import ./families { Family }
 import ./games { Game }
 import ./saves { may_save_over, settle }
+import ./slots
 
 const gathering_time = 450ms
 const spreading_time = 600ms
@@ -15,9 +16,9 @@ const spreading_time = 600ms
 // By this long after a save, any tab that saved without having seen it has been heard from.
 const crossing_time = 10s
 
-// A slot whose save has failed no longer hears other tabs, so `stored` reads and `writer` saves.
-live stored = storage.slot<Record?>("game", none)
+live reader = storage.slot<Record?>("game", none)
 live writer = storage.slot<Record?>("game", none)
+live stored = slots.shared(@reader, @writer)
 live other_tabs = storage.watch("game", on.outside_change: _ = follow_other_tabs())
 
 // The saved game, as this tab last read or wrote it.
@@ -159,7 +160,7 @@ pub fn give_away(keepsake: Game) {
   put_away()
   if is_given_away(@game) {
     begin(new_game())
-  } else if @is_save_held or @writer.has_failed {
+  } else if @is_save_held or @stored.has_failed {
     // The save that's still there may be of this keepsake's game.
     save()
   }
@@ -189,9 +190,8 @@ fn save() {
 }
 
 fn write(take record: Record) {
-  @writer.set(record)
-  @moves_saved_at = if @writer.has_failed { none } else { @moves_saved_at else Clock.now() }
-  @stored.read_again()
+  @stored.save(record)
+  @moves_saved_at = if @stored.has_failed { none } else { @moves_saved_at else Clock.now() }
   @last_seen = @stored.value
 }
 
@@ -201,7 +201,6 @@ fn follow_other_tabs() -> Bool {
   // This tab may have slept while its quilt was unpicked and taken up again.
   if @moves_saved_at is some(moment) and Clock.now() - moment > crossing_time { @passed = [] }
   @stored.read_again()
-  @writer.read_again()
   if @stored.value == @last_seen { return false }
   @last_seen = @stored.value
   theirs = @last_seen?.replay() else return true
@@ -221,7 +220,7 @@ fn follow_other_tabs() -> Bool {
   @is_save_held = false
 
   // Only a save takes away the notice that one has failed.
-  if settled.game != saved or @writer.has_failed {
+  if settled.game != saved or @stored.has_failed {
     save()
     keep_if_finished()
   }
