@@ -1,4 +1,5 @@
 import widgets/dialog
+import ./autosave
 import ./cedar
 import ./chests { Chest }
 import ./games { Game, Guess }
@@ -21,10 +22,10 @@ claim before session.give_away(_) { dialog.confirm returned true }
 claim never uses Chest.give_away except [session.give_away]
 
 // No game is saved over a keepsake's only copy.
-claim before session.write(record) { saves.may_save_over(next: record) returned true }
+claim before autosave.write(record) { saves.may_save_over(next: record) returned true }
 
 claim never uses Storage.set except [
-  session.write,
+  autosave.write,
   cedar.save,
   preferences.toggle_sound,
   preferences.toggle_color_names,

@@ -223,7 +223,7 @@ test "a quilt whose third mistake wasn't saved goes into the chest as it gives w
 }
 
 // How a tab comes to know what another has saved.
-type News = heard | woken | at_a_move
+type Hearing = heard | woken | at_a_move
 
 test "whatever two tabs have played, unsaved guesses stand only if they carry on the saved game" {
   set_time_limit(240s)
@@ -246,9 +246,9 @@ test "whatever two tabs have played, unsaved guesses stand only if they carry on
     (12, [3], false),
   )
   theirs = Record { seed, touches, has_gone_on, friends: [ann] }
-  news = each(News.heard, News.woken, News.at_a_move)
-  tab.store(:local, "game", json.encode(theirs), is_heard: news == :heard)
-  if news == :woken {
+  hearing = each(Hearing.heard, Hearing.woken, Hearing.at_a_move)
+  tab.store(:local, "game", json.encode(theirs), is_heard: hearing == :heard)
+  if hearing == :woken {
     tab.hide()
     tab.show()
   }
@@ -258,7 +258,7 @@ test "whatever two tabs have played, unsaved guesses stand only if they carry on
     seed == 11 and 0 < touches.size < mine.touches.size and mine.touches[..touches.size] == touches
   var expected = if is_carried_on { copy mine } else { copy theirs }
   expected.friends = if seed == 11 { [ann, bo] } else { [ann] }
-  if news == :at_a_move {
+  if hearing == :at_a_move {
     go_on(tab)
     if is_carried_on { expected.has_gone_on = true }
   }
@@ -267,7 +267,7 @@ test "whatever two tabs have played, unsaved guesses stand only if they carry on
   shown = patches(tab)
   tab.reload()
   expect patches(tab) == shown
-  is_in_chest = mine.touches.size == 3 and (not is_carried_on or news == :at_a_move)
+  is_in_chest = mine.touches.size == 3 and (not is_carried_on or hearing == :at_a_move)
   expect saved_chest(tab).quilts.map(quilt => quilt.touches)
     == if is_in_chest { [mine.touches].list() } else { [] }
 }

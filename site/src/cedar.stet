@@ -1,6 +1,7 @@
 // The cedar chest that all of the tabs share.
 import storage
 import ./chests { Chest, salvage }
+import ./records { Record }
 import ./slots
 
 // One malformed record makes `writer` set the text aside, while `reader` has the sound records.
@@ -12,7 +13,7 @@ live stored = slots.shared(@reader, @writer)
 
 // A browser has no lock on its storage, so another tab may save without having seen this one's
 // save.
-live other_tabs = storage.watch("chest", on.outside_change: catch_up())
+live other_tabs = storage.watch("chest", on.outside_change: sync())
 
 // The keepsakes, friends and gifts that this tab has added. They're laid over whatever is stored,
 // so neither a failed save nor another tab's can lose them.
@@ -25,6 +26,8 @@ pub live as_stored = if @stored.is_unreadable { Chest {} } else { @stored.value 
 
 live is_saved = @additions == Chest {} or @chest == @as_stored
 
+pub fn keep(quilt: Record) { add(it => it.keep(quilt)) }
+
 pub fn add(make_change: pure fn(edit Chest)) {
   @stored.read_again()
   make_change(edit @additions)
@@ -32,7 +35,7 @@ pub fn add(make_change: pure fn(edit Chest)) {
 }
 
 // Reads what the other tabs have saved, and saves whatever that lacks of this one's.
-pub fn catch_up() {
+pub fn sync() {
   @stored.read_again()
   save()
 }

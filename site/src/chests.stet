@@ -86,7 +86,7 @@ pub fn Chest.latest(self, seed: Int) -> Record? {
 
 // A keepsake that was taken out, with any friends who have joined it in the chest since. They're in
 // the chest's order, which every tab shares.
-pub fn Chest.catch_up(self, take keepsake: Game) -> Game {
+pub fn Chest.with_new_friends(self, take keepsake: Game) -> Game {
   place = @place_of(record_of(keepsake)) else return keepsake
   keepsake.rejoin(@quilts[place].friends + keepsake.friends)
   keepsake

@@ -1,6 +1,7 @@
 // The title, and the buttons beside it.
 import icons { Icon }
 import widgets/dialog
+import ./autosave
 import ./gallery { Gallery }
 import ./preferences
 import ./session
@@ -27,7 +28,7 @@ pub view Masthead() {
   </header>
 
   // The notice about a failed save doesn't come back once it's dismissed.
-  if session.is_save_held {
+  if autosave.is_held {
     <p class="unsaved" role="status">
       "This quilt couldn’t be saved yet. The last one had no room in the chest."
     </p>

@@ -2,6 +2,9 @@
 import ./chests { Chest }
 import ./records { Record, is_ended }
 
+// By this long after a save, any tab that saved without having seen it has been heard from.
+const crossing_time = 10s
+
 // Whether `next` may take the place of the `saved` game. `stored` is the chest that's in storage,
 // and `chest` has this tab's keepsakes, friends and gifts too.
 pub fn may_save_over(saved: Record, next: Record, stored: Chest, chest: Chest) -> Bool {
@@ -25,6 +28,27 @@ pub fn may_save_over(saved: Record, next: Record, stored: Chest, chest: Chest) -
   if chest.quilts.any(kept => saved.leads_to(kept) and not stored.quilts.has(kept)) { return false }
   keepsake = saved.ending() else return true
   stored.quilts.any(kept => kept.is_same_point(keepsake)) or chest.gifts.has(saved.id())
+}
+
+// The points that a tab's latest moves have left behind. Another tab that saves the game at one of
+// them has nothing newer to offer, apart from friends. `saved_at` is none until the moves are
+// saved.
+pub type Trail { pub readonly points: List<Record>, saved_at: Moment? }
+
+pub fn Trail.new() -> Trail { Trail { points: [], saved_at: none } }
+
+pub fn Trail.extend(edit self, take point: Record) {
+  @points.push(point)
+  @saved_at = none
+}
+
+pub fn Trail.note_save(edit self, now: Moment) { @saved_at = @saved_at else now }
+
+pub fn Trail.note_failure(edit self) { @saved_at = none }
+
+// A tab may have slept while its quilt was unpicked and taken up again, so old points don't count.
+pub fn Trail.expire(edit self, now: Moment) {
+  if @saved_at is some(moment) and now - moment > crossing_time { @points.clear() }
 }
 
 // The game to carry on with, and what the chest should take from the one that gives way.

@@ -18,3 +18,17 @@ test "the friends of a quilt that gives way join its latest keepsake" {
   expect settle(Record { seed: 11, friends: [bo] }, saved, [], chest)
     == Settlement { game: saved, keepsake: Record { ..latest, friends: [bo] } }
 }
+
+test "a trail lasts for ten seconds after its moves are first saved, and for as long as they aren't" {
+  (start, point) = (Clock.now(), Record { seed: 11 })
+  var trail = Trail()
+  trail.extend(point)
+  trail.note_save(start)
+  trail.note_failure()
+  trail.expire(start + 60s)
+  for later in [60s, 65s] { trail.note_save(start + later) }
+  trail.expire(start + 70s)
+  expect trail.points == [point]
+  trail.expire(start + 70s + 1ms)
+  expect trail.points == []
+}
