@@ -3,6 +3,9 @@ import ./autosave
 import ./cedar
 import ./chests { Chest }
 import ./games { Game, Guess }
+
+// Its tasks run before those of inbox, so no link joins a game that was given away.
+import ./giving
 import ./inbox
 import ./keepsake { Keepsake }
 import ./masthead { Masthead }
@@ -14,12 +17,13 @@ import ./preferences
 import ./presses
 import ./saves
 import ./session
+import ./viewing
 
 with Speaker = MusicBox {}
 
 // No keepsake is given away until the player has said yes.
-claim before session.give_away(_) { dialog.confirm returned true }
-claim never uses Chest.give_away except [session.give_away]
+claim before giving.give_away(_) { dialog.confirm returned true }
+claim never uses Chest.give_away except [giving.give_away]
 
 // No game is saved over a keepsake's only copy.
 claim before autosave.write(record) { saves.may_save_over(next: record) returned true }
@@ -42,9 +46,9 @@ view Page() {
   <main class="light" tabindex="-1">
     <Fabrics/>
     <Masthead key={inbox.links_followed}/>
-    if session.taken_out is some(earlier) {
+    if viewing.taken_out is some(earlier) {
       <Keepsake key={key_of(earlier)} game={earlier}>
-        <button class="primary" on.click={session.put_away()}>"Put it back in the chest"</button>
+        <button class="primary" on.click={viewing.put_away()}>"Put it back in the chest"</button>
       </Keepsake>
     } else if session.game.phase == :finished {
       <Keepsake key={key_of(session.game)} game={session.game}>

@@ -8,8 +8,8 @@ import ./helpers {
 }
 import ./music_box { Speaker }
 import ./player {
-  Silence, chest_sizes, finish, give_away, go_on, guess, headline, link_of, next_birth, open_game,
-  patches, play, saved_chest, saved_game, saves, take_out, tally, touch, two_tabs,
+  Silence, chest_sizes, finish, give_it_away, go_on, guess, headline, link_of, next_birth,
+  open_game, patches, play, saved_chest, saved_game, saves, take_out, tally, touch, two_tabs,
 }
 import ./records { Record, record_of }
 
@@ -107,7 +107,7 @@ test "giving away a keepsake whose game is still the saved one saves the game th
   followed = (tally(tab), patches(tab))
   tab.set_storage_full(false)
   take_out(tab, 0)
-  give_away(tab)
+  give_it_away(tab)
   tab.reload()
   expect (tally(tab), patches(tab)) == followed and chest_sizes(tab) == []
 }
@@ -306,7 +306,7 @@ fn make_change(tab: BrowserTab, change: Change, who: Int) {
     :gift => {
       tab.click("Cedar chest")
       tab.click(css("dialog li button", showing: ["Bellamy", "Alder"][who]))
-      give_away(tab)
+      give_it_away(tab)
     }
   }
 

@@ -10,9 +10,9 @@ import ./helpers {
 }
 import ./music_box { Speaker }
 import ./player {
-  Silence, another_tab, ask, chest_pages, chest_sizes, finish, give_away, go_on, headline, link_of,
-  open_game, patches, play, saved_chest, say_yes, scoreboard, see_keepsake_and_reload, take_out,
-  tally, two_tabs,
+  Silence, another_tab, ask, chest_pages, chest_sizes, finish, give_it_away, go_on, headline,
+  link_of, open_game, patches, play, saved_chest, say_yes, scoreboard, see_keepsake_and_reload,
+  take_out, tally, two_tabs,
 }
 import ./records { Record, record_of }
 
@@ -80,7 +80,7 @@ test "a gift that finds storage full is reported, and is saved at the first move
   tab = open_game(silas_is_born(), [bellamy, alder])
   take_out(tab, 0)
   tab.set_storage_full(true)
-  give_away(tab)
+  give_it_away(tab)
   expect tab.count(role(:alert)) == 1 and chest_pages(tab) == ["Alder"]
   tab.set_storage_full(false)
   tab.click(css("#place-0"))
@@ -134,7 +134,7 @@ test "a tab whose chest couldn't be saved still loses what another gives away" {
   second = another_tab(2027)
   take_out(first, 1)
   take_out(second, 0)
-  give_away(second)
+  give_it_away(second)
   expect headline(first) == "The Marlowe Family Quilt" and chest_pages(first) == ["Marlowe Alder"]
   first.click("Begin a new quilt")
   expect not saved_chest(second).quilts.has(bellamy)
@@ -152,7 +152,7 @@ fn after_a_full_moment() -> (BrowserTab, BrowserTab) {
 test "a tab that couldn't save a keepsake saves its next, though another has changed the chest" {
   (first, second) = after_a_full_moment()
   take_out(second, chest_sizes(second).size - 1)
-  give_away(second)
+  give_it_away(second)
   first.click("Begin a new quilt")
   _ = finish(first, [0, 0, 0])
   latest = headline(first).replace("The ", "").replace(" Family Quilt", "")
@@ -164,7 +164,7 @@ test "a tab that couldn't save a keepsake saves its next, though another has cha
 test "a tab that couldn't save a keepsake saves a challenge, though another has changed the chest" {
   (first, second) = after_a_full_moment()
   take_out(second, chest_sizes(second).size - 1)
-  give_away(second)
+  give_it_away(second)
   first.visit(link_of(ann))
   first.click("Take the challenge")
   _ = play(first, [3])
@@ -179,7 +179,7 @@ test "a tab that couldn't save a keepsake saves a gift, though another has chang
   go_on(second)
   second.click("Begin a new quilt")
   take_out(first, 2)
-  give_away(first)
+  give_it_away(first)
   first.reload()
   expect chest_pages(first) == ["Marlowe Bellamy"]
 }
@@ -211,7 +211,7 @@ test "whichever tab does what, and whenever storage is full, the chest ends up w
       tabs[who].visit(link_of(friend, quilts[place].seed))
       quilts[place].friends.push(friend)
       if rng.below(2) == 0 {
-        give_away(tabs[who])
+        give_it_away(tabs[who])
         _ = quilts.remove(place)
       }
     } else {

@@ -7,7 +7,7 @@ import ./helpers {
 }
 import ./music_box { Speaker }
 import ./player {
-  Silence, chest_pages, chest_sizes, finish, give_away, open_game, saved_chest,
+  Silence, chest_pages, chest_sizes, finish, give_it_away, open_game, saved_chest,
   see_keepsake_and_reload, take_out,
 }
 
@@ -155,7 +155,7 @@ test "a keepsake can be given away from a damaged chest, which keeps its other s
   text = chest_text([bellamy, alder, finished_record(102, 6)]).replace("[\{", "[null,\{")
   tab.store(:local, "chest", text)
   take_out(tab, 1)
-  give_away(tab)
+  give_it_away(tab)
   tab.reload()
   expect chest_pages(tab) == ["Bellamy Quill"] and tab.stored(:local, "chest.unread") == text
 }

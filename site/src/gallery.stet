@@ -4,7 +4,7 @@ import ./cedar
 import ./families { Family }
 import ./games { Game }
 import ./quilt_art { QuiltArt }
-import ./session
+import ./viewing
 import ./wording
 
 pub view Gallery(on.close) {
@@ -16,7 +16,7 @@ pub view Gallery(on.close) {
   live games = cedar.chest.page(@page)
 
   fn take_out(game: Game) {
-    session.show(game)
+    viewing.take_out(game)
     on.close()
   }
 

@@ -7,7 +7,7 @@ import ./helpers {
 }
 import ./music_box { Speaker }
 import ./player {
-  Silence, another_tab, ask, chest_pages, chest_sizes, finish, give_away, headline, link_of,
+  Silence, another_tab, ask, chest_pages, chest_sizes, finish, give_it_away, headline, link_of,
   open_game, saved_chest, saved_game, saves, say_yes, scoreboard, take_out, tally,
 }
 import ./records { Record, record_of }
@@ -48,7 +48,7 @@ test "only the Ibarra that was out goes, the others close up, and the game is as
   tab = open_game(silas_is_born(), thirteen())
   before = (tab.stored(:local, "game"), tab.screen())
   take_out(tab, 3)
-  give_away(tab)
+  give_it_away(tab)
   expect headline(tab) == "Silas is born" and tally(tab) == ["6", "2", "0 of 3"]
   expect (tab.stored(:local, "game"), tab.screen()) == before
   tab.reload()
@@ -72,7 +72,7 @@ test "giving away the quilt that was just finished begins a new one, and empties
   tab = open_game(played(2027, []))
   _ = finish(tab, [0, 0, 0])
   if each(false, true) { take_out(tab, 0) }
-  give_away(tab)
+  give_it_away(tab)
   begun = tab.screen()
   for _ in 0..2 {
     expect headline(tab) == "Three to remember" and tab.screen() == begun
@@ -89,14 +89,14 @@ test "giving away an earlier keepsake goes back to the one that was just finishe
   tab.store(:local, "game", `{"seed":2027}`)
   _ = finish(tab, [0, 0, 0])
   take_out(tab, 1)
-  give_away(tab)
+  give_it_away(tab)
   expect headline(tab) == "The Marlowe Family Quilt" and chest_pages(tab) == ["Marlowe Alder"]
 }
 
 test "another game of the same quilt stays in the chest, or can still be finished" {
   tab = open_game(silas_is_born(), [finished_record(2027, 6), finished_record(2027, 7)])
   take_out(tab, 0)
-  give_away(tab)
+  give_it_away(tab)
   expect headline(tab) == "Silas is born" and chest_sizes(tab) == ["7 patches"]
   tab.store(:local, "game", `{"seed":2027}`)
   _ = finish(tab, [0, 1, 2])
@@ -154,7 +154,7 @@ test "every tab begins the same new quilt when the one that was just finished is
   _ = finish(first, [0, 0, 0])
   second = another_tab(2027)
   ask(second)
-  give_away(first)
+  give_it_away(first)
   expect headline(second) == "Three to remember" and second.screen() == first.screen()
   expect chest_sizes(second) == []
 }
@@ -190,7 +190,7 @@ test "a tab that slept through a gift doesn't bring it back, whatever it does ne
   if each(true, false) { tab.store(:local, "game", `{"seed":1}`, is_heard: false) }
   match each(0..4) {
     0 => tab.click("Begin a new quilt")
-    1 => give_away(tab)
+    1 => give_it_away(tab)
     2 => tab.reload()
     else => {
       tab.hide()
@@ -220,7 +220,7 @@ test "a link neither brings back a quilt that was given away, nor lets it be pla
   tab = open_game(silas_is_born(), thirteen()[12..])
   tab.store(:local, "name", `"Ann"`)
   take_out(tab, 0)
-  give_away(tab)
+  give_it_away(tab)
   before = (saves(tab), tab.screen())
   tab.visit(link_of(each(ann, bo)))
   expect question(tab) == [
@@ -257,7 +257,7 @@ test "friends still join another game of that quilt, but the player's own link a
   tab = open_game(silas_is_born(), [record_of(game_of(dee)), record_of(game_of(ann))])
   tab.store(:local, "name", `"Ann"`)
   take_out(tab, 1)
-  give_away(tab)
+  give_it_away(tab)
   for friend in [ann, bo] { tab.visit(link_of(friend)) }
   expect scoreboard(tab) == ["1 Bo 7", "2 You 0"] and saved_chest(tab).quilts.size == 1
 }

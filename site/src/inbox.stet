@@ -2,7 +2,10 @@
 import router
 import ./cedar
 import ./challenges { Challenge, read_fragment }
+import ./preferences
+import ./records { Record }
 import ./session
+import ./viewing
 
 pub var is_link_damaged = false
 
@@ -31,17 +34,54 @@ task open_link {
     :challenge(challenge) => {
       @is_link_damaged = false
       @given_away = none
-      if session.receive(challenge) { finish_following(challenge) } else { @invitation = challenge }
+      if receive(challenge) { finish_following(challenge) } else { @invitation = challenge }
     }
   }
+}
+
+// Has the friend join the quilt that the player is on, or else its keepsake, unless that has been
+// given away. Returns false, and changes nothing, if the quilt is new to the player.
+fn receive(challenge: Challenge) -> Bool {
+  session.sync_chest_and_game()
+  is_own = challenge.is_own(preferences.name, session.game, cedar.chest)
+  match challenge.destination(session.game, cedar.chest) {
+    :game => {
+      if not is_own { session.join(challenge.friend) }
+      viewing.put_away()
+    }
+    :keepsake(record) => {
+      if not is_own {
+        cedar.keep(Record { ..record, friends: record.friends + [challenge.friend] })
+      }
+
+      viewing.take_out(record.keepsake() else panic("it's a keepsake"))
+    }
+    :given_away => {}
+    :new_quilt => return false
+  }
+
+  true
 }
 
 pub fn dismiss_damage() { @is_link_damaged = false }
 
 pub fn dismiss_given_away() { @given_away = none }
 
+// The seed of the quilt that taking this challenge would unpick.
+pub fn at_stake(challenge: Challenge) -> Int? {
+  if challenge.would_unpick(session.game, cedar.chest) { session.game.quilt.seed } else { none }
+}
+
+// Another tab may have moved on since the player was invited. The invitation stays if that has put
+// a quilt at stake that they weren't warned of.
 pub fn accept(challenge: Challenge, warned_of: Int?) {
-  if session.accept(challenge, warned_of) { finish_following(challenge) }
+  if not receive(challenge) {
+    if at_stake(challenge) is some(seed) and warned_of != seed { return }
+    session.take_up(challenge)
+    viewing.put_away()
+  }
+
+  finish_following(challenge)
 }
 
 pub fn decline() { clear_address() }

@@ -7,8 +7,8 @@ import ./helpers {
 }
 import ./music_box { Speaker }
 import ./player {
-  Silence, another_tab, chest_sizes, give_away, headline, link_of, open_game, patches, saved_chest,
-  saved_game, saves, scoreboard, take_out, tally,
+  Silence, another_tab, chest_sizes, give_it_away, headline, link_of, open_game, patches,
+  saved_chest, saved_game, saves, scoreboard, take_out, tally,
 }
 import ./records { Record, record_of }
 
@@ -216,7 +216,7 @@ test "random runs of links, guesses and gifts, in two tabs, save what a plain mo
       :give => if not model.chest.is_empty() {
         place = rng.below(model.chest.size)
         for either in [other, tab] { take_out(either, place) }
-        give_away(tab)
+        give_it_away(tab)
         model.seeds_given.push(model.chest.remove(place).seed)
       }
       :reload => tab.reload()

@@ -4,6 +4,7 @@ import widgets/dialog
 import ./annotations { Annotations }
 import ./families { Family }
 import ./games { Game }
+import ./giving
 import ./layouts { Layout }
 import ./memories { mix_ups, rounds_familiar }
 import ./portraits { MixUp, Portrait }
@@ -12,7 +13,6 @@ import ./quilt_art { QuiltArt }
 import ./register { Register }
 import ./scoreboard { Scoreboard }
 import ./sending { Sending }
-import ./session
 import ./wall { Spot, Wall }
 import ./wording
 
@@ -38,7 +38,7 @@ pub view Keepsake(game: Game, children: view()) {
     )
 
     @is_asking = false
-    if is_sure { session.give_away(game) }
+    if is_sure { giving.give_away(game) }
   }
 
   <div class="room keepsake">

@@ -5,13 +5,14 @@ import ./autosave
 import ./gallery { Gallery }
 import ./preferences
 import ./session
+import ./viewing
 
 pub view Masthead() {
   var is_chest_open = false
 
   <header>
     <h1>"The Newest Patch"</h1>
-    if session.taken_out is none and session.can_unpick {
+    if viewing.taken_out is none and session.can_unpick {
       <Tool label="Start over" on.click={ask_to_start_over()}><Icon name={icons.scissors}/></Tool>
     }
     <Tool label="Cedar chest" on.click={@is_chest_open = true}><Icon name={icons.archive}/></Tool>

@@ -4,7 +4,6 @@ import ./challenges { Challenge }
 import ./families { Family }
 import ./inbox
 import ./scores { found_by }
-import ./session
 
 pub view Notices() {
   if inbox.invitation is some(challenge) { <Invitation key={challenge} challenge={challenge}/> }
@@ -31,7 +30,7 @@ view GivenAway(seed: Int, on.close) {
 view Invitation(challenge: Challenge) {
   live found = found_by(challenge.friend.touches).with_noun("newcomer", "newcomers")
 
-  at_stake = session.at_stake(challenge)
+  at_stake = inbox.at_stake(challenge)
 
   <dialog.AlertDialog
     class="notice"

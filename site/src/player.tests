@@ -147,7 +147,7 @@ pub fn ask(tab: BrowserTab) { tab.click(css(".keepsake button", text: "Give it a
 
 pub fn say_yes(tab: BrowserTab) { tab.click(css("dialog button", text: "Give it away")) }
 
-pub fn give_away(tab: BrowserTab) {
+pub fn give_it_away(tab: BrowserTab) {
   ask(tab)
   say_yes(tab)
 }
