@@ -6,24 +6,28 @@ import ./inbox
 import ./scores { found_by }
 
 pub view Notices() {
-  if inbox.invitation is some(challenge) { <Invitation key={challenge} challenge={challenge}/> }
-  if inbox.is_link_damaged {
-    <dialog.Dialog class="notice" aria-label="A damaged link" on.close={inbox.dismiss_damage()}>
-      <h2>"This link is damaged"</h2>
-      <p>"Nothing has changed. Ask your friend to send it again."</p>
-      <footer><button class="primary" on.click={inbox.dismiss_damage()}>"Close"</button></footer>
-    </dialog.Dialog>
-  }
-  if inbox.given_away is some(seed) {
-    <GivenAway seed={seed} on.close={inbox.dismiss_given_away()}/>
+  notice = inbox.notice else return
+
+  match notice {
+    :damaged => <Refusal
+      label="A damaged link"
+      title="This link is damaged"
+      detail="Ask your friend to send it again."
+    />
+    :given_away(seed) => <Refusal
+      label="A quilt that you gave away"
+      title="You gave the {Family(seed).surname} quilt away"
+      detail="A quilt that you’ve finished can’t be played again."
+    />
+    :invitation(challenge) => <Invitation key={challenge} challenge={challenge}/>
   }
 }
 
-view GivenAway(seed: Int, on.close) {
-  <dialog.Dialog class="notice" aria-label="A quilt that you gave away" on.close={on.close()}>
-    <h2>"You gave the {Family(seed).surname} quilt away"</h2>
-    <p>"Nothing has changed. A quilt that you’ve finished can’t be played again."</p>
-    <footer><button class="primary" on.click={on.close()}>"Close"</button></footer>
+view Refusal(label: Str, title: Str, detail: Str) {
+  <dialog.Dialog class="notice" aria-label={label} on.close={inbox.dismiss()}>
+    <h2>{title}</h2>
+    <p>"Nothing has changed. {detail}"</p>
+    <footer><button class="primary" on.click={inbox.dismiss()}>"Close"</button></footer>
   </dialog.Dialog>
 }
 
