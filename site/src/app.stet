@@ -37,9 +37,9 @@ claim never uses Storage.set except [
 ]
 
 // Only the first press of a burst can guess or go on.
-claim before session.touch(_) { presses.is_first returned true }
-claim before session.go_on() { presses.is_first returned true }
-claim before session.begin_another() { presses.is_first returned true }
+claim before session.touch(_) { presses.Click.is_first returned true }
+claim before session.go_on() { presses.Click.is_first returned true }
+claim before session.begin_another() { presses.Click.is_first returned true }
 
 view Page() {
   // The tabindex lets this catch the focus when a screen and its buttons go away.
@@ -52,7 +52,10 @@ view Page() {
       </Keepsake>
     } else if session.game.phase == :finished {
       <Keepsake key={key_of(session.game)} game={session.game}>
-        <button class="primary" on.click={if presses.is_first(event) { session.begin_another() }}>
+        <button
+          class="primary"
+          on.click={if presses.consume(event).is_first() { session.begin_another() }}
+        >
           "Begin a new quilt"
         </button>
       </Keepsake>

@@ -13,7 +13,7 @@ pub view Board(game: Game) {
 
   // Touching the newest patch again goes on.
   fn press(place: Size, click: PointerEvent) {
-    if not presses.is_first(click) { return }
+    if not presses.consume(click).is_first() { return }
     if game.phase == :seeking {
       session.touch(place)
     } else if mark_of(game, game.quilt.order[place]) == :newest {

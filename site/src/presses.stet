@@ -10,18 +10,61 @@ const spot_radius = 24.0
 // `has_kept_focus` says that a key made it, and that no key was pressed elsewhere since the last.
 data Press { event: MouseEvent, at: F64, button: Element?, has_kept_focus: Bool = false }
 
-// The latest two presses of the pointer, and the latest two clicks that had none, such as Enter's.
-var pointer_presses: List<Press> = []
-var key_presses: List<Press> = []
+// A click, with the press that made it and the one before. `count` is the browser's count of the
+// pointer's clicks in a row, which is 0 for a key.
+pub type Click { count: Int, press: Press?, earlier: Press? }
+
+// A press is its burst's first unless it comes soon after another on the same spot.
+pub fn Click.is_first(self) -> Bool {
+  (some(press), some(earlier)) = (@press, @earlier) else return true
+  not (is_soon(press, earlier, @count) and is_on_one_spot(press, earlier, @count))
+}
+
+// A person can set their system to count clicks that are further apart than a pause.
+fn is_soon(press: Press, earlier: Press, count: Int) -> Bool {
+  press.at - earlier.at < pause or count > 1
+}
+
+// The page moves the focus by itself, so another button may be no other spot.
+fn is_on_one_spot(press: Press, earlier: Press, count: Int) -> Bool {
+  press.button == earlier.button
+    or press.has_kept_focus
+    or (count > 0 and is_near(press.event, earlier.event))
+}
+
+fn is_near(one: MouseEvent, other: MouseEvent) -> Bool {
+  (across, down) = (one.client_x - other.client_x, one.client_y - other.client_y)
+  (across * across + down * down).sqrt() < spot_radius
+}
+
+// The last two presses of one kind.
+data History { latest: Press? = none, earlier: Press? = none }
+
+fn History.add(edit self, take press: Press) { @earlier = replace(edit @latest, press) }
+
+var pointer_presses = History {}
+
+// These are the clicks that had no pointer, such as Enter's.
+var key_presses = History {}
 
 // Whatever has had the focus as a key went down, since the last of the `key_presses`.
 var key_targets: List<Element?> = []
+
+// Matches the click that's being handled to its press. That uses up the earlier press, since the
+// next click may be a script's, which brings no press of its own.
+pub fn consume(event: PointerEvent) -> Click {
+  edit history = if event.click_count > 0 { @pointer_presses } else { @key_presses }
+
+  // A busy page hears of a press late, and that mustn't pass for a pause.
+  if edit history.latest is some(latest) { latest.at = min(latest.at, event.time_stamp) }
+  Click { count: event.click_count, press: history.latest, earlier: history.earlier.take() }
+}
 
 // A view's handlers don't hear what happens in a dialog. Nor does anything hear the second click of
 // a double click on a control that has gone, though its pointer goes down as usual.
 task watch {
   window.on_pointerdown(
-    event => if event.button == 0 { note(edit @pointer_presses, press_of(event)) },
+    event => if event.button == 0 { @pointer_presses.add(press_of(event)) },
     capture: true,
   )
   window.on_keydown(event => note_key(event.target?.as<Element>()), capture: true)
@@ -36,42 +79,11 @@ fn press_of(event: MouseEvent) -> Press {
   }
 }
 
-fn note(edit presses: List<Press>, press: Press) {
-  presses.push(press)
-  if presses.size > 2 { _ = presses.remove(0) }
-}
-
 fn note_key(target: Element?) {
   if not @key_targets.has(target) { @key_targets.push(target) }
 }
 
 fn note_key_press(press: Press) {
-  note(edit @key_presses, Press { ..press, has_kept_focus: @key_targets == [press.button] })
+  @key_presses.add(Press { ..press, has_kept_focus: @key_targets == [press.button] })
   @key_targets = []
-}
-
-// Whether the click that's being handled is the first of its burst.
-pub fn is_first(click: PointerEvent) -> Bool {
-  is_by_pointer = click.click_count > 0
-  edit presses = if is_by_pointer { @pointer_presses } else { @key_presses }
-
-  // A busy page hears of a press late, and that mustn't pass for a pause.
-  if edit presses.last() is some(latest) { latest.at = min(latest.at, click.time_stamp) }
-  if presses.size < 2 { return true }
-
-  // A click that a script makes may bring no press of its own, and isn't judged by these again.
-  last = presses.remove(0)
-  press = presses[0]
-
-  // A person can set their system to count clicks that are further apart.
-  if press.at - last.at >= pause and click.click_count <= 1 { return true }
-
-  // The page moves the focus by itself, so another button may be no other spot.
-  if press.button == last.button or press.has_kept_focus { return false }
-  not (is_by_pointer and is_near(press.event, last.event))
-}
-
-fn is_near(one: MouseEvent, other: MouseEvent) -> Bool {
-  (across, down) = (one.client_x - other.client_x, one.client_y - other.client_y)
-  (across * across + down * down).sqrt() < spot_radius
 }

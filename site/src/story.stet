@@ -44,7 +44,11 @@ pub view Story(game: Game) {
       }
     </div>
     if game.phase != :seeking {
-      <button class="primary" autofocus on.click={if presses.is_first(event) { session.go_on() }}>
+      <button
+        class="primary"
+        autofocus
+        on.click={if presses.consume(event).is_first() { session.go_on() }}
+      >
         {next_step(game)}
       </button>
     }
