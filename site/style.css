@@ -1,5 +1,6 @@
 @import "stet/look";
 
+/* The palette is worked out as the page is built, so it can't use --binding. */
 @palette { color: #8c3b32; gray: warm }
 
 :root {
@@ -8,6 +9,7 @@
   --linen: #f8f0dd;
   --ink: #33261f;
   --faded-ink: #6b584a;
+  --binding: #8c3b32; /* quilt_art.stet has it too, since a saved picture has no style sheet. */
   --thread: #c22f2a;
   --gold: #f0b429;
   --cross: polygon(
@@ -72,7 +74,7 @@ h1, h2, h3 { font-weight: 400; letter-spacing: 0; }
   position: relative;
   padding: 1.9rem;
   border-radius: 6px;
-  outline: 1.5px dashed #8c3b3280;
+  outline: 1.5px dashed color-mix(in srgb, var(--binding) 50.2%, transparent);
   outline-offset: -0.6rem;
   background:
     repeating-linear-gradient(#6b584a08 0 1px, transparent 1px 3px),
@@ -82,6 +84,27 @@ h1, h2, h3 { font-weight: 400; letter-spacing: 0; }
   color: var(--ink);
   line-height: 1.4;
 }
+
+/* A label that holds a table, with a key to its marks above it. */
+.ledger {
+  --background: transparent;
+  --muted: #f0e5cb;
+  --border: #dccdb0;
+}
+
+.ledger :is(table, tr, th, td) { background: none; }
+
+.ledger .key {
+  display: flex;
+  justify-content: center;
+  gap: 0.2rem 1.4rem;
+  margin: 0 0 0.8rem;
+  padding: 0;
+  color: var(--faded-ink);
+  font-size: 0.85em;
+}
+
+.ledger .key li { display: flex; align-items: center; gap: 0.4rem; margin: 0; }
 
 dialog { background: var(--linen); color: var(--ink); }
 .label h2, dialog h2 { font-size: 1.7em; font-style: italic; line-height: 1.15; }
@@ -93,7 +116,7 @@ bdi { white-space: pre-wrap; overflow-wrap: anywhere; }
 .hint { color: var(--faded-ink); font-style: italic; }
 
 .eyebrow {
-  color: #8c3b32;
+  color: var(--binding);
   font-size: 0.75rem;
   font-weight: 700;
   letter-spacing: 0.14em;

@@ -23,5 +23,5 @@ ul {
 
 li { margin: 0; }
 li button { display: grid; gap: 0; width: 100%; padding: 0.5rem; border-radius: 6px; text-align: center; }
-li button:hover { background: #8c3b3218; }
+li button:hover { background: color-mix(in srgb, var(--binding) 9.4%, transparent); }
 .thumbnail { width: 100%; height: auto; aspect-ratio: 1; margin-bottom: 0.3rem; }

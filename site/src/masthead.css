@@ -10,4 +10,5 @@ button:hover, button[aria-pressed="true"] { background: #ffffff18; color: var(--
   button { padding-inline: min(0.7rem, 2.6vw); font-size: 1em; }
   button > span { display: none; }
 }
+
 .unsaved { margin-bottom: 0.5rem; color: var(--gold); font-size: 0.9em; text-align: center; }

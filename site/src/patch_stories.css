@@ -12,7 +12,7 @@ h3 { font-size: 1.25em; font-style: italic; }
   min-height: 14rem;
   margin-block: 0.3rem;
   padding-block: 0.7rem;
-  border-block: 1px dashed #8c3b3260;
+  border-block: 1px dashed color-mix(in srgb, var(--binding) 37.6%, transparent);
   font-size: 0.93em;
 }
 

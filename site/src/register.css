@@ -1,26 +1,7 @@
-.register {
-  --background: transparent;
-  --muted: #f0e5cb;
-  --border: #dccdb0;
-}
-
-.register :global(:is(table, tr, th, td)) { background: none; }
-
 .owner { display: grid; grid-template-columns: 2.8rem 1fr; align-items: center; gap: 0.8rem; }
 .owner small { display: block; color: var(--faded-ink); font-weight: 400; }
 
-.key {
-  display: flex;
-  flex-wrap: wrap;
-  justify-content: center;
-  gap: 0.2rem 1.4rem;
-  margin: 0 0 0.8rem;
-  padding: 0;
-  color: var(--faded-ink);
-  font-size: 0.85em;
-}
-
-.key li { display: flex; align-items: center; gap: 0.4rem; margin: 0; }
+.key { flex-wrap: wrap; }
 .key .stitch { width: 0.8rem; }
 
 .lifeline {

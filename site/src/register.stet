@@ -34,7 +34,7 @@ pub view Register(game: Game) {
 
   <section class="chapter">
     <h2>"The family register"</h2>
-    <div class="label register">
+    <div class="label ledger register">
       <ul class="key" aria-hidden="true">
         for stitch in Stitch.all {
           if stitch != :unborn {

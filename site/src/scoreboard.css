@@ -1,24 +1,5 @@
-.scoreboard {
-  --background: transparent;
-  --muted: #f0e5cb;
-  --border: #dccdb0;
-}
-
-.scoreboard :global(:is(table, tr, th, td)) { background: none; }
 .scoreboard :global(:is(th, td):last-child) { width: 60%; }
 .scoreboard :global(tr):has(.own) { font-weight: 700; }
-
-.key {
-  display: flex;
-  justify-content: center;
-  gap: 1.4rem;
-  margin: 0 0 0.8rem;
-  padding: 0;
-  color: var(--faded-ink);
-  font-size: 0.85em;
-}
-
-.key li { display: flex; align-items: center; gap: 0.4rem; margin: 0; }
 
 /* Every row has the same columns, so rounds line up even where a long game wraps. */
 .stitches { display: grid; grid-template-columns: repeat(auto-fill, 0.8rem); gap: 0.25rem; }

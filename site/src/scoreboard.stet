@@ -5,7 +5,7 @@ import ./games { Game }
 import ./scores { standings }
 import ./wording
 
-data Row { player: Size, place: Int, name: Text, found: Int, stitches: List<Bool> }
+data Row { player: Size, place: Int, name: Text, found: Int, finds: List<Bool> }
 Row is fields.Fields
 
 fn rows(game: Game) -> List<Row> {
@@ -14,7 +14,7 @@ fn rows(game: Game) -> List<Row> {
     place: standing.place,
     name: if standing.player == 0 { "You" } else { game.friends[standing.player - 1].name },
     found: standing.found,
-    stitches: standing.stitches,
+    finds: standing.finds,
   })
 }
 
@@ -32,10 +32,10 @@ pub view Scoreboard(game: Game) {
 
   <section class="chapter">
     <h2>"The scoreboard"</h2>
-    <div class="label scoreboard">
+    <div class="label ledger scoreboard">
       <ul class="key" aria-hidden="true">
-        <li><Stitch is_found={true}/>"Found"</li>
-        <li><Stitch is_found={false}/>"Missed"</li>
+        <li><DotOrCross is_found={true}/>"Found"</li>
+        <li><DotOrCross is_found={false}/>"Missed"</li>
       </ul>
       <data_table.Table table={@table} label="The scoreboard" cards={false}>
         view cell(row, field) {
@@ -43,7 +43,7 @@ pub view Scoreboard(game: Game) {
             "place" => "{row.place}"
             "name" => <bdi class.own={row.player == 0}>{row.name}</bdi>
             "found" => "{row.found}"
-            else => <Stitches stitches={row.stitches}/>
+            else => <Finds finds={row.finds}/>
           }
         }
       </data_table.Table>
@@ -51,12 +51,12 @@ pub view Scoreboard(game: Game) {
   </section>
 }
 
-view Stitches(stitches: [Bool]) {
-  <div class="stitches" role="img" aria-label={wording.misses(stitches)}>
-    for round, is_found in stitches key round { <Stitch is_found={is_found}/> }
+view Finds(finds: [Bool]) {
+  <div class="stitches" role="img" aria-label={wording.misses(finds)}>
+    for round, is_found in finds key round { <DotOrCross is_found={is_found}/> }
   </div>
 }
 
-view Stitch(is_found: Bool) {
+view DotOrCross(is_found: Bool) {
   <span class={if is_found { "found" } else { "missed" }}></span>
 }

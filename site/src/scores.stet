@@ -60,8 +60,8 @@ fn outcome_of(friend: Friend, round: Size) -> Outcome {
 }
 
 // One row of the scoreboard. Player 0 is the one at this browser, and the rest are the friends as
-// they joined. `stitches` says for each of their rounds whether they found the newcomer.
-pub data Standing { player: Size, place: Int, found: Int, stitches: List<Bool> }
+// they joined. `finds` says for each of their rounds whether they found the newcomer.
+pub data Standing { player: Size, place: Int, found: Int, finds: List<Bool> }
 
 fn touches_of(game: Game, player: Size) -> List<Size> {
   require player <= game.friends.size
@@ -125,16 +125,16 @@ pub fn standings(game: Game) -> List<Standing> {
       player,
       place: place_among(all, player),
       found: all[player],
-      stitches: stitches_of(touches_of(game, player)),
+      finds: finds_of(touches_of(game, player)),
     })
 }
 
 spec fn is_true_to(row: Standing, touches: [Size]) -> Bool {
   row.found == newcomers_in(touches)
-    and row.stitches.size == touches.size
-    and every round, touched in touches { row.stitches[round] == (touched == 3 + round) }
+    and row.finds.size == touches.size
+    and every round, touched in touches { row.finds[round] == (touched == 3 + round) }
 }
 
-fn stitches_of(touches: [Size]) -> List<Bool> {
+fn finds_of(touches: [Size]) -> List<Bool> {
   List.filled_by(touches.size, round => is_find(round, touches[round]))
 }

@@ -42,7 +42,7 @@
   width: 5%;
   height: 2.1rem;
   border-radius: 0.25rem 0.25rem 0 0;
-  background: linear-gradient(#8c3b32, #ab5347 18%, #6f2c25 55%, #8c3b32);
+  background: linear-gradient(var(--binding), #ab5347 18%, #6f2c25 55%, var(--binding));
 }
 
 .spot {

@@ -65,14 +65,14 @@ table ordinal_ending(tens: Int, ones: Int) -> Str {
   _ | _ => "th"
 }
 
-// A row of the scoreboard's stitches, for someone who can't see them.
-pub fn misses(stitches: [Bool]) -> Text {
+// A row of the scoreboard's dots and crosses, for someone who can't see them.
+pub fn misses(finds: [Bool]) -> Text {
   var missed = List<Text>()
-  for round, is_found in stitches {
+  for round, is_found in finds {
     if not is_found { missed.push("{round + 1}") }
   }
 
-  "{rounds(stitches.size)}. Missed: {if missed.is_empty() { "none" } else { listed(missed) }}."
+  "{rounds(finds.size)}. Missed: {if missed.is_empty() { "none" } else { listed(missed) }}."
 }
 
 pub fn rounds(count: Int) -> Text { count.with_noun("round", "rounds") }
