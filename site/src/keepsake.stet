@@ -19,46 +19,46 @@ import ./wording
 
 // The children are the buttons that lead away from here.
 pub view Keepsake(game: Game, children: view()) {
-  var chosen: Size? = none
   var is_sending = false
 
-  <div class="room keepsake">
-    <AnnotatedQuilt game={game} chosen={edit @chosen}/>
-    <Card game={game} chosen={@chosen}>
-      children()
-      <button on.click={@is_sending = true}><Icon name={icons.send}/>"Challenge a friend"</button>
-      <button class="ghost" on.click={poster.download(game)}>
-        <Icon name={icons.download}/>"Save a picture"
-      </button>
-      <GiveAway game={game}/>
-    </Card>
-  </div>
+  <Room game={game}>
+    children()
+    <button on.click={@is_sending = true}><Icon name={icons.send}/>"Challenge a friend"</button>
+    <button class="ghost" on.click={poster.download(game)}>
+      <Icon name={icons.download}/>"Save a picture"
+    </button>
+    <GiveAway game={game}/>
+  </Room>
   if @is_sending { <Sending game={game} on.close={@is_sending = false}/> }
   if not game.friends.is_empty() { <Scoreboard game={game}/> }
   <MixUps game={game}/>
   <Register game={game}/>
 }
 
-// Touching a patch chooses it, and touching it again lets it go.
-view AnnotatedQuilt(game: Game, edit chosen: Size?) {
+// The quilt on its wall, beside a card that has the children as its buttons.
+view Room(game: Game, children: view()) {
+  // A touch redraws only two spots while they read this var. With a parameter it would redraw all.
+  var chosen: Size? = none
   live layout = Layout(game.quilt.size())
   live family = Family(game.quilt.seed)
 
-  <Wall layout={@layout}>
-    <QuiltArt id="keepsake" quilt={game.quilt}><Annotations game={game}/></QuiltArt>
-    for place, number in game.quilt.order key place {
-      <Spot
-        layout={@layout}
-        place={place}
-        aria-label="{@family.name(number)}’s patch"
-        aria-pressed={@chosen == number}
-        on.click={@chosen = if @chosen == number { none } else { number }}
-      ></Spot>
-    }
-  </Wall>
+  <div class="room keepsake">
+    <Wall layout={@layout}>
+      <QuiltArt id="keepsake" quilt={game.quilt}><Annotations game={game}/></QuiltArt>
+      for place, number in game.quilt.order key place {
+        <Spot
+          layout={@layout}
+          place={place}
+          aria-label="{@family.name(number)}’s patch"
+          aria-pressed={@chosen == number}
+          on.click={@chosen = if @chosen == number { none } else { number }}
+        ></Spot>
+      }
+    </Wall>
+    <Card game={game} chosen={@chosen}>children()</Card>
+  </div>
 }
 
-// The children are its buttons.
 view Card(game: Game, chosen: Size?, children: view()) {
   live family = Family(game.quilt.seed)
 
