@@ -19,6 +19,16 @@ fn invitation(tab: BrowserTab) -> List<Text> { tab.texts(css("#invitation p")) }
 
 fn warnings(tab: BrowserTab) -> List<Text> { tab.texts(css(".at-stake")) }
 
+test "the first round goes as README.md's example says" {
+  tab = open_tab("/#quilt=11&from=Ann&guesses=3-4-5-1-7-0-9-2")
+  expect invitation(tab) == ["Ann found 5 newcomers in the Fairweather quilt. Can you find more?"]
+  tab.click("Take the challenge")
+  expect next_birth(tab) == "Moonrise in plum daisies with sky" and headline(tab) == "Edith is born"
+  tab.click(css("#place-2"))
+  expect headline(tab) == "Yes, that’s Edith’s" and tab.texts(css(".report")) == ["Ann found it."]
+  expect tally(tab) == ["4", "1", "5", "0 of 3"]
+}
+
 test "Bo takes Ann's challenge in a fresh browser, and beats her" {
   set_time_limit(120s)
   tab = open_tab(link_of(ann))
